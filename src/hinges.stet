@@ -31,7 +31,7 @@ spec fn is_connected(pairs: [Pair; 5]) -> Bool {
   }
 }
 
-spec fn stay_within(pairs: [Pair], groups: [Int; 6]) -> Bool {
+pub spec fn stay_within(pairs: [Pair], groups: [Int; 6]) -> Bool {
   every pair in pairs { groups[Int(pair.low)] == groups[Int(pair.high)] }
 }
 

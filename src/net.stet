@@ -1,0 +1,66 @@
+// Where the panels land when the cube unfolds.
+//
+// A panel lands where the cube would be if it rolled along the hinges to that panel. So each one
+// has a pose as well as a cell, which is how the cube will lie if it curls up on that panel.
+import arrays
+import ./cube { Panel, Pose }
+import ./grid { Cell, Direction }
+import ./hinges { Hinges, stay_within }
+
+// A cube on a cell, or the one panel of a flat body that lies there.
+pub data Spot { cell: Cell, pose: Pose }
+
+pub fn Spot.panel(self) -> Panel { @pose.bottom }
+
+pub fn Spot.rolled(self, direction: Direction) -> Spot {
+  Spot { cell: @cell.step(direction), pose: @pose.rolled(direction) }
+}
+
+// Returns a spot for each panel, in the order that they open. The bottom one stays where it is.
+pub fn unfold(hinges: Hinges, base: Spot) -> List<Spot> {
+  claim result.size > 0 and result[0] == base
+  claim every panel: Panel { is_laid(result, panel) }
+  claim has_no_repeats(result)
+
+  var laid: List<Spot> = [base], done = 0
+  while done < laid.size {
+    invariant 0 <= done <= laid.size and laid.size > 0 and laid[0] == base and has_no_repeats(laid)
+    invariant every i in 0..done {
+      every panel: Panel {
+        if hinges.joins(laid[i].panel(), panel) { is_laid(laid, panel) }
+      }
+    }
+
+    open_hinges(edit laid, hinges, laid[done])
+    done += 1
+  }
+
+  // No hinge leads from a laid panel to any other, and the body is in one piece.
+  spec groups = arrays.map(Panel.all, panel => if is_laid(laid, panel) { 1 } else { 0 })
+  prove stay_within(hinges.pairs, groups)
+  laid
+}
+
+// Lays down each panel that's hinged to the one at `from`, unless it's down already.
+fn open_hinges(edit laid: List<Spot>, hinges: Hinges, from: Spot) {
+  claim laid.size >= old laid.size and laid[..old laid.size] == old laid
+  claim if has_no_repeats(old laid) { has_no_repeats(laid) }
+  claim every panel: Panel {
+    if hinges.joins(from.panel(), panel) { is_laid(laid, panel) }
+  }
+
+  for direction in Direction.all {
+    next = from.rolled(direction)
+    if hinges.joins(from.panel(), next.panel()) and not is_laid(laid, next.panel()) {
+      laid.push(next)
+    }
+  }
+}
+
+fn is_laid(spots: [Spot], panel: Panel) -> Bool { spots.any(spot => spot.panel() == panel) }
+
+spec fn has_no_repeats(spots: [Spot]) -> Bool {
+  every i in 0..spots.size {
+    every j in 0..i { spots[i].panel() != spots[j].panel() }
+  }
+}
