@@ -1,0 +1,75 @@
+import ./grid { Cell }
+
+// Reads moves that are written as N, E, S and W to go, U to unfold and a digit to curl up.
+pub fn moves(script: Str) -> List<Move> {
+  script.words().list().flat_map(word => word.char_list().map(letter => move_for(letter)))
+}
+
+fn move_for(letter: Char) -> Move {
+  match letter {
+    'N' => :go(:north)
+    'E' => :go(:east)
+    'S' => :go(:south)
+    'W' => :go(:west)
+    'U' => :unfold
+    else => :curl_on(Panel.all[(letter.to_digit(10) else panic("not a move")) - 1])
+  }
+}
+
+fn Game.play(self, script: Str) -> Game {
+  var game = copy self
+  for move in moves(script) { game = game.after(move) }
+  game
+}
+
+// Starts a game on a map that has a space between its rows.
+fn on(map: Str) -> Game { Game.start(Room.parse(map.replace(" ", "\n"))) }
+
+fn Game.cell_of(self, panel: Panel) -> Cell? {
+  @armadillo.footprint().first_where(spot => spot.panel() == panel)?.cell
+}
+
+test "a cube rolls through a passage that a flat body is too wide for" {
+  game = on("...#. ...#. .@..E ...#.")
+  expect game.play("EEE").is_won()
+  one_arm_in = game.play("UE")
+  expect one_arm_in.play("E") fails :snagged(_, :no_room)
+}
+
+test "a cube can't roll into clutter or out of the room" {
+  expect on(".#. o@= ...").play(each("N", "E", "W", "SS")) fails :snagged(_, :no_room)
+}
+
+test "it unfolds only if each of the six panels has room" {
+  expect on("#.# #.# .@. #.#").play("U").armadillo.footprint().size == 6
+  cramped = each(
+    "### #.# .@. #.#",
+    "#.# ### .@. #.#",
+    "#.# #.# #@. #.#",
+    "#.# #.# .@# #.#",
+    "#.# #.# .@. ###",
+  )
+  expect on(cramped).play("U") fails :snagged(_, :no_room)
+}
+
+test "a flat body shuffles without turning" {
+  game = on(".... .... .@.. ....").play("UE")
+  expect game.cell_of(:six) == Cell { x: 2, y: 2 } and game.cell_of(:one) == Cell { x: 2, y: 0 }
+}
+
+test "it curls up on whichever panel is chosen" {
+  game = on("... ... .@. ...").play("U1")
+  expect game.cell_of(:one) == Cell { x: 1, y: 0 } and game.cell_of(:six) is none
+}
+
+test "it can't unfold or curl up twice" {
+  game = on("... ... .@. ...")
+  expect game.play("UU") fails :is_flat
+  expect game.play("6") fails :is_curled
+}
+
+test "lying across the way out isn't enough, but curling up on it is" {
+  game = on(".E. ... .@. ...")
+  expect not game.play("U").is_won() and game.play("U1").is_won()
+  expect not game.play("U1U").is_won()
+}

@@ -1,0 +1,50 @@
+// The tiles of one place in the craft room, as they are before anything happens there.
+import ./grid { Cell }
+
+// The kinds of clutter only differ in how they look.
+pub type Clutter = books | reel | ruler
+
+pub type Tile = floor | clutter(Clutter) | exit
+
+pub type Room { rows: List<List<Tile>>, pub readonly start: Cell }
+
+pub type BadMap = unknown_symbol(Char) | uneven_rows | no_start
+
+table tile_for(symbol: Char) -> Tile? {
+  '.' or '@' => :floor
+  '#'        => :clutter(:books)
+  'o'        => :clutter(:reel)
+  '='        => :clutter(:ruler)
+  'E'        => :exit
+  else       => none
+}
+
+// Reads a map that has a line for each row and a symbol for each tile.
+pub fn Room.parse(map: Str) -> Room {
+  var rows = List<List<Tile>>(), start: Cell? = none
+  for y, line in map.lines() {
+    var row = List<Tile>()
+    for x, symbol in line.char_list() {
+      row.push(tile_for(symbol) else fail BadMap.unknown_symbol(symbol))
+      if symbol == '@' { start = Cell { x, y } }
+    }
+
+    if y > 0 and row.size != rows[0].size { fail BadMap.uneven_rows }
+    rows.push(row)
+  }
+
+  Room { rows, start: start else fail BadMap.no_start }
+}
+
+// There's clutter all around the edge of a room.
+pub fn Room.tile(self, cell: Cell) -> Tile { @rows.get(cell.y)?.get(cell.x) else :clutter(:books) }
+
+test "a map gives the tiles and the start" {
+  room = Room.parse(".o\n@E")
+  expect room.start == Cell { x: 0, y: 1 } and room.tile(Cell { x: 1, y: 1 }) == :exit
+  expect room.tile(Cell { x: each(-1, 2), y: 0 }) is :clutter(_)
+}
+
+expect Room.parse("@?") fails :unknown_symbol('?')
+expect Room.parse("@.\n.") fails :uneven_rows
+expect Room.parse("") fails :no_start
