@@ -36,6 +36,10 @@ pub fn Room.parse(map: Str) -> Room {
   Room { rows, start: start else fail BadMap.no_start }
 }
 
+pub fn Room.height(self) -> Size { @rows.size }
+
+pub fn Room.width(self) -> Size { @rows[0].size }
+
 // There's clutter all around the edge of a room.
 pub fn Room.tile(self, cell: Cell) -> Tile { @rows.get(cell.y)?.get(cell.x) else :clutter(:books) }
 

@@ -1,0 +1,85 @@
+// How each tile and panel looks. The characters alone tell them apart, for a screen with no color.
+import extra/tui { Frame, Style }
+import ./armadillo { Armadillo }
+import ./cube { Panel }
+import ./grid { Cell, Direction }
+import ./room { Tile }
+
+pub const tile_columns = 4
+pub const tile_rows = 2
+
+pub type Rgb = (u8, u8, u8)
+
+pub const cardboard: Rgb = (222, 178, 120)
+pub const paint: Rgb = (250, 140, 175)
+pub const pencil: Rgb = (70, 40, 20)
+pub const alarm: Rgb = (225, 60, 50)
+pub const white: Rgb = (255, 255, 255)
+const mat: Rgb = (26, 72, 58)
+
+// Returns a color that's this many percent of the way from one to another.
+pub fn mix(from: Rgb, to: Rgb, percent: Int) -> Rgb {
+  (
+    mix_channel(from.0, to.0, percent),
+    mix_channel(from.1, to.1, percent),
+    mix_channel(from.2, to.2, percent),
+  )
+}
+
+fn mix_channel(from: Int, to: Int, percent: Int) -> u8 { u8(from + (to - from) * percent / 100) }
+
+pub fn style(ink: Rgb, paper: Rgb) -> Style {
+  Style { color: :rgb(ink.0, ink.1, ink.2), background: :rgb(paper.0, paper.1, paper.2) }
+}
+
+// A picture that fills one tile.
+pub data Sprite { top: Text, bottom: Text, ink: Rgb, paper: Rgb }
+
+fn sprite(top: Str, bottom: Str, ink: Rgb, paper: Rgb) -> Sprite {
+  Sprite { top, bottom, ink, paper }
+}
+
+pub fn Sprite.draw(self, edit frame: Frame, column: Int, row: Int) {
+  frame.put(column, row, @top, style(@ink, @paper))
+  frame.put(column, row + 1, @bottom, style(@ink, @paper))
+}
+
+const book_covers: List<Rgb> = [(112, 104, 128), (124, 104, 108), (100, 112, 126)]
+
+pub fn tile_sprite(tile: Tile, cell: Cell) -> Sprite {
+  floor = if (cell.x + cell.y) % 2 == 0 { mat } else { mix(mat, white, 4) }
+  match tile {
+    :floor => sprite("    ", "    ", white, floor)
+    :clutter(:books) => {
+      cover = book_covers[(cell.x * cell.y + cell.x + 2 * cell.y).floor_mod(book_covers.size)]
+      sprite("▏▔▏▔", "▏═▏═", mix(cover, (0, 0, 0), 40), cover)
+    }
+    :clutter(:reel) => sprite("▜██▛", "▟██▙", (140, 124, 160), floor)
+    :clutter(:ruler) => sprite("│╵╵╵", "____", (60, 60, 56), (140, 140, 128))
+    :exit => sprite("╭──╮", "EXIT", (20, 70, 30), (150, 235, 150))
+  }
+}
+
+pub fn panel_color(panel: Panel) -> Rgb {
+  if panel == :one { paint } else { cardboard }
+}
+
+pub fn panel_sprite(panel: Panel) -> Sprite {
+  top = if panel == :one { "╭••╮" } else { "╭──╮" }
+  sprite(top, "╰{panel.number}─╯", pencil, panel_color(panel))
+}
+
+// The cube is seen from above, with its eyes on the side where its painted face is.
+pub fn cube_sprite(body: Armadillo) -> Sprite {
+  pose = body.base.pose
+  (top, bottom) = match Direction.all.first_where(way => pose.side(way) == :one) {
+    some(:north) => ("╔••╗", "╚══╝")
+    some(:east) => ("╔══•", "╚══•")
+    some(:south) => ("╔══╗", "╚••╝")
+    some(:west) => ("•══╗", "•══╝")
+    none if pose.top() == :one => ("╔••╗", "╚╰╯╝")
+    none => ("╔══╗", "╚══╝")
+  }
+
+  sprite(top, bottom, pencil, panel_color(pose.top()))
+}

@@ -1,0 +1,61 @@
+// Draws a place from above, with the armadillo in it.
+import extra/tui { Frame }
+import ./art { Sprite, tile_columns, tile_rows }
+import ./game { Game }
+import ./grid { Cell }
+import ./net { Spot }
+
+// How far the room is scrolled, on a screen that's too small for all of it.
+data Camera { column: Int, row: Int }
+
+fn Camera.following(game: Game, frame: Frame) -> Camera {
+  cell = game.armadillo.base.cell
+  Camera {
+    column: scroll(cell.x, game.room.width(), tile_columns, frame.columns),
+    row: scroll(cell.y, game.room.height(), tile_rows, frame.rows),
+  }
+}
+
+// Centers a tile along one axis, without scrolling past either end of the room.
+fn scroll(tile: Int, tile_count: Int, tile_size: Int, visible: Int) -> Int {
+  centered = tile * tile_size + (tile_size - visible) / 2
+  centered.clamp(0, max(tile_count * tile_size - visible, 0))
+}
+
+fn Camera.draw(self, edit frame: Frame, cell: Cell, sprite: Sprite) {
+  sprite.draw(edit frame, cell.x * tile_columns - @column, cell.y * tile_rows - @row)
+}
+
+pub fn draw(edit frame: Frame, game: Game) {
+  camera = Camera.following(game, frame)
+  for y in 0..game.room.height() {
+    for x in 0..game.room.width() {
+      camera.draw(edit frame, Cell { x, y }, ground(game, Cell { x, y }))
+    }
+  }
+
+  body = game.armadillo
+  for spot in body.net() {
+    sprite = if body.is_flat { art.panel_sprite(spot.panel()) } else { ghost(game, spot) }
+    camera.draw(edit frame, spot.cell, sprite)
+  }
+
+  if not body.is_flat {
+    camera.draw(edit frame, body.base.cell, art.cube_sprite(body))
+  }
+}
+
+fn ground(game: Game, cell: Cell) -> Sprite { art.tile_sprite(game.room.tile(cell), cell) }
+
+// Marks the tile where a panel would land if the cube unfolded, in red if it couldn't lie there.
+fn ghost(game: Game, spot: Spot) -> Sprite {
+  under = ground(game, spot.cell)
+  fits = game.snag(spot) is none
+  tint = if fits { art.panel_color(spot.panel()) } else { art.alarm }
+  Sprite {
+    ..under,
+    top: if fits { " {spot.panel().number}  " } else { " {spot.panel().number}× " },
+    ink: art.mix(under.ink, art.white, 50),
+    paper: art.mix(under.paper, tint, 25),
+  }
+}
