@@ -4,6 +4,8 @@ import ./places { Place }
 
 pub type App {
   pub readonly game: Game,
+  // The game as it was before each move that can be undone, oldest first.
+  history: List<Frozen<Game>> = [],
   // Why the last key did nothing.
   pub readonly refusal: Refusal? = none,
 }
@@ -13,11 +15,39 @@ pub fn App.new() -> App { App { game: Game.start(places.all[0].room()) } }
 pub fn App.place(self) -> read Place { places.all[0] }
 
 pub fn App.attempt(edit self, move: Move) {
-  @game = @game.after(move) catch refusal {
+  // A refused move costs nothing, and any other is remembered.
+  claim if @refusal is none {
+    @game == (old @game).after(move) and @history == old @history + [Frozen.of(old @game)]
+  } else {
+    @game == old @game and @history == old @history
+  }
+
+  next = @game.after(move) catch refusal {
     @refusal = refusal
     return
   }
 
+  @advance_to(next)
+}
+
+// Goes back to the start of this place. That can be undone too, in case the key was a slip.
+pub fn App.restart(edit self) {
+  if @game.move_count > 0 { @advance_to(Game.start(@game.room)) }
+}
+
+fn App.advance_to(edit self, take next: Game) {
+  @history.push(Frozen.of(replace(edit @game, next)))
+  @refusal = none
+}
+
+pub fn App.undo(edit self) {
+  claim if (old @history).is_empty() {
+    @game == old @game and @history.is_empty()
+  } else {
+    @history + [Frozen.of(@game)] == old @history
+  }
+
+  if @history.pop() is some(before) { @game = before.value }
   @refusal = none
 }
 

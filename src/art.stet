@@ -64,6 +64,12 @@ pub fn panel_color(panel: Panel) -> Rgb {
   if panel == :one { paint } else { cardboard }
 }
 
+// A panel's number in three columns, with eyes if it's painted.
+pub fn panel_label(panel: Panel) -> Text {
+  mark = if panel == :one { "•" } else { " " }
+  "{mark}{panel.number}{mark}"
+}
+
 pub fn panel_sprite(panel: Panel) -> Sprite {
   top = if panel == :one { "╭••╮" } else { "╭──╮" }
   sprite(top, "╰{panel.number}─╯", pencil, panel_color(panel))

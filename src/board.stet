@@ -54,7 +54,7 @@ fn ghost(game: Game, spot: Spot) -> Sprite {
   tint = if fits { art.panel_color(spot.panel()) } else { art.alarm }
   Sprite {
     ..under,
-    top: if fits { " {spot.panel().number}  " } else { " {spot.panel().number}× " },
+    top: art.panel_label(spot.panel()) + if fits { " " } else { "×" },
     ink: art.mix(under.ink, art.white, 50),
     paper: art.mix(under.paper, tint, 25),
   }

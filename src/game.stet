@@ -12,7 +12,11 @@ pub type Snag = no_room
 
 pub type Refusal = snagged(Spot, Snag) | is_flat | is_curled
 
-pub type Game { pub readonly room: Frozen<Room>, pub readonly armadillo: Armadillo }
+pub type Game {
+  pub readonly room: Frozen<Room>,
+  pub readonly armadillo: Armadillo,
+  pub readonly move_count: Size = 0,
+}
   // No panel is ever inside a wall.
   claim every spot in @armadillo.footprint() { @room.tile(spot.cell) is not :clutter(_) }
 
@@ -53,5 +57,5 @@ fn Game.landed(self, body: Armadillo) -> Game {
     if @snag(spot) is some(snag) { fail Refusal.snagged(spot, snag) }
   }
 
-  Game { ..self, armadillo: body }
+  Game { ..self, armadillo: body, move_count: @move_count + 1 }
 }

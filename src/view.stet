@@ -6,6 +6,7 @@ import ./board
 import ./cube { Panel }
 import ./grid { Direction }
 import ./messages
+import ./sidebar
 
 // The game is centered on a larger screen, and scrolls on a smaller one.
 const full_columns = 80
@@ -27,12 +28,18 @@ pub fn show(edit app: App) {
 }
 
 fn play_screen(edit app: App) {
-  ui.panel(app.place().name, height: :fill, () => {
-    ui.canvas((edit frame) => board.draw(edit frame, app.game))
-  })
+  ui.with_size((columns, _) => ui.row(height: :fill, () => {
+    ui.panel(app.place().name, width: :fill, () => {
+      ui.canvas((edit frame) => board.draw(edit frame, app.game))
+    })
+
+    if columns >= 2 * sidebar.columns { sidebar.show(app.game) }
+  }))
 
   ui.column(height: :fixed(3), padding: (1, 0), () => message(app))
   movement_keys(edit app)
+  if ui.is_pressed(:char('u'), help: "undo") or ui.is_pressed(:backspace) { app.undo() }
+  if ui.is_pressed(:char('r'), help: "restart") { app.restart() }
   if ui.is_pressed(:char('q'), help: "quit") { ui.quit() }
   ui.key_help()
 }

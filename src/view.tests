@@ -29,8 +29,8 @@ test "the arrows do the same as the letters" {
 
 test "Space unfolds and curls up again, and a number curls up on that panel" {
   expect screen_after(" ").contains("╰4─╯╰6─╯╰3─╯")
-  expect screen_after("  ") == screen_after("")
-  expect screen_after(" 3") == screen_after("d")
+  expect screen_after("  ") == screen_after("da")
+  expect screen_after(" 3a") == screen_after("da").replace("Moves: 2", "Moves: 3")
 }
 
 test "a panel that wouldn't fit is marked, and a refusal names it until the next move" {
@@ -45,4 +45,19 @@ test "a small screen scrolls to keep the cube in view" {
 
 test "a screen of any size can be drawn" (columns: u8, rows: u8) {
   _ = screen_after("d ", size: (Int(columns), Int(rows)))
+}
+
+test "the sidebar shows what's underneath, and where each roll would land" {
+  expect screen_after("").contains(" 4 (6) 3 ") and screen_after("d").contains(" 6 (3)•1•")
+  expect screen_after("d ").contains("on panel 3")
+}
+
+test "undo takes back moves but not refusals, and does nothing at the start" {
+  expect screen_after("dddwu") == screen_after("dd")
+  expect screen_after("d \x7fuuu") == screen_after("")
+}
+
+test "a restart can be undone" {
+  expect screen_after("ddr") == screen_after("")
+  expect screen_after("ddrru") == screen_after("dd")
 }

@@ -1,0 +1,63 @@
+// The column beside the room, which shows the sides of the body that can't be seen from above.
+import extra/term_ui as ui
+import extra/tui { Frame }
+import ./armadillo { Armadillo }
+import ./art
+import ./cube { Panel }
+import ./game { Game }
+import ./grid { Direction }
+
+pub const columns = 22
+const chip_columns = 3
+
+pub fn show(game: Game) {
+  body = game.armadillo
+  title = if body.is_flat { "Laid flat" } else { "Curled up" }
+  ui.panel(title, width: :fixed(columns), padding: (1, 0), () => {
+    if body.is_flat { curling_help(body) } else { rolling_help(body) }
+    ui.separator()
+    ui.label(if body.is_flat { "Your shape:" } else { "Space unfolds to:" })
+    ui.canvas(height: :fixed(5), (edit frame) => draw_net(edit frame, body))
+    ui.separator()
+    ui.spacer()
+    ui.label("Moves: {game.move_count}")
+  })
+}
+
+fn curling_help(body: Armadillo) {
+  ui.column(height: :fixed(4), () => {
+    ui.text("Space curls you up on panel {body.base.panel().number}. Or press any panel's number.")
+  })
+}
+
+// Shows the bottom panel, and around it the one that a roll each way would stop on.
+fn rolling_help(body: Armadillo) {
+  ui.label("A roll lands on:")
+  ui.canvas(height: :fixed(3), (edit frame) => {
+    center = (frame.columns - chip_columns) / 2
+    pose = body.base.pose
+    frame.put(center, 1, "({pose.bottom.number})", tui.Style {})
+    for way in Direction.all {
+      draw_chip(edit frame, center + way.dx * chip_columns, 1 + way.dy, pose.side(way))
+    }
+  })
+}
+
+// Draws the flat shape in the middle of the frame.
+fn draw_net(edit frame: Frame, body: Armadillo) {
+  spots = body.net()
+  left = centering_offset(spots.map(spot => spot.cell.x), chip_columns, frame.columns)
+  top = centering_offset(spots.map(spot => spot.cell.y), 1, frame.rows)
+  for spot in spots {
+    draw_chip(edit frame, left + spot.cell.x * chip_columns, top + spot.cell.y, spot.panel())
+  }
+}
+
+fn centering_offset(positions: [Int], item_size: Int, room: Int) -> Int {
+  (some(first), some(last)) = (positions.min(), positions.max()) else panic("a net has panels")
+  (room - (last - first + 1) * item_size) / 2 - first * item_size
+}
+
+fn draw_chip(edit frame: Frame, column: Int, row: Int, panel: Panel) {
+  frame.put(column, row, art.panel_label(panel), art.style(art.pencil, art.panel_color(panel)))
+}
