@@ -14,6 +14,11 @@ pub fn App.new() -> App { App { game: Game.start(places.all[0].room()) } }
 
 pub fn App.place(self) -> read Place { places.all[0] }
 
+// The game as it was before the last move, unless there's been none since the start.
+pub fn App.previous_game(self) -> read Game? {
+  if @game.move_count == 0 { none } else { @history.last()?.value }
+}
+
 pub fn App.attempt(edit self, move: Move) {
   // A refused move costs nothing, and any other is remembered.
   claim if @refusal is none {

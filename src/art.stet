@@ -3,7 +3,7 @@ import extra/tui { Frame, Style }
 import ./armadillo { Armadillo }
 import ./cube { Panel }
 import ./grid { Cell, Direction }
-import ./room { Tile }
+import ./room { Shape, Tile }
 
 pub const tile_columns = 4
 pub const tile_rows = 2
@@ -46,7 +46,12 @@ pub fn Sprite.draw(self, edit frame: Frame, column: Int, row: Int) {
 
 const book_covers: List<Rgb> = [(112, 104, 128), (124, 104, 108), (100, 112, 126)]
 
-pub fn tile_sprite(tile: Tile, cell: Cell) -> Sprite {
+table button_look(shape: Shape) -> (Str, Rgb) {
+  :round  => ("(::)", (255, 150, 50))
+  :square => ("[::]", (90, 225, 225))
+}
+
+pub fn tile_sprite(tile: Tile, cell: Cell, open_gates: [Shape]) -> Sprite {
   floor = if (cell.x + cell.y) % 2 == 0 { mat } else { mix(mat, white, 4) }
   match tile {
     :floor => sprite("    ", "    ", white, floor)
@@ -56,6 +61,15 @@ pub fn tile_sprite(tile: Tile, cell: Cell) -> Sprite {
     }
     :clutter(:reel) => sprite("▜██▛", "▟██▙", (140, 124, 160), floor)
     :clutter(:ruler) => sprite("│╵╵╵", "____", (60, 60, 56), (140, 140, 128))
+    :button(shape) => {
+      (button, color) = button_look(shape)
+      sprite("    ", button, color, mix(floor, color, 15))
+    }
+    :gate(shape) => {
+      (button, color) = button_look(shape)
+      if open_gates.has(shape) { return sprite("┌  ┐", "└  ┘", color, floor) }
+      sprite("╫╫╫╫", button, pencil, color)
+    }
     :exit => sprite("╭──╮", "EXIT", (20, 70, 30), (150, 235, 150))
   }
 }

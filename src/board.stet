@@ -45,7 +45,9 @@ pub fn draw(edit frame: Frame, game: Game) {
   }
 }
 
-fn ground(game: Game, cell: Cell) -> Sprite { art.tile_sprite(game.room.tile(cell), cell) }
+fn ground(game: Game, cell: Cell) -> Sprite {
+  art.tile_sprite(game.room.tile(cell), cell, game.open_gates)
+}
 
 // Marks the tile where a panel would land if the cube unfolded, in red if it couldn't lie there.
 fn ghost(game: Game, spot: Spot) -> Sprite {

@@ -3,22 +3,27 @@ import ./armadillo { Armadillo }
 import ./cube { Panel }
 import ./grid { Direction }
 import ./net { Spot }
-import ./room { Room }
+import ./room { Room, Shape, Tile }
 
 pub type Move = go(Direction) | unfold | curl_on(Panel)
 
 // Why one panel can't lie where a move would put it.
-pub type Snag = no_room
+pub type Snag = no_room | shut_gate
 
 pub type Refusal = snagged(Spot, Snag) | is_flat | is_curled
 
 pub type Game {
   pub readonly room: Frozen<Room>,
   pub readonly armadillo: Armadillo,
+  pub readonly open_gates: List<Shape> = [],
   pub readonly move_count: Size = 0,
 }
-  // No panel is ever inside a wall.
-  claim every spot in @armadillo.footprint() { @room.tile(spot.cell) is not :clutter(_) }
+  // No panel is ever inside clutter or a shut gate.
+  claim every spot in @armadillo.footprint() { has_room(@room.tile(spot.cell), @open_gates) }
+
+spec fn has_room(tile: Tile, open_gates: [Shape]) -> Bool {
+  tile is not :clutter(_) and every shape: Shape { tile != :gate(shape) or open_gates.has(shape) }
+}
 
 pub fn Game.start(take room: Room) -> Game {
   require room.tile(room.start) is :floor
@@ -47,7 +52,8 @@ pub fn Game.is_won(self) -> Bool {
 pub fn Game.snag(self, spot: Spot) -> Snag? {
   match @room.tile(spot.cell) {
     :clutter(_) => :no_room
-    :floor | :exit => none
+    :gate(shape) if not @open_gates.has(shape) => :shut_gate
+    :floor | :button(_) | :gate(_) | :exit => none
   }
 }
 
@@ -57,5 +63,17 @@ fn Game.landed(self, body: Armadillo) -> Game {
     if @snag(spot) is some(snag) { fail Refusal.snagged(spot, snag) }
   }
 
-  Game { ..self, armadillo: body, move_count: @move_count + 1 }
+  Game {
+    ..self,
+    armadillo: body,
+    open_gates: Shape.all.filter(
+      shape => @open_gates.has(shape) or presses_all(@room, body, shape)
+    ),
+    move_count: @move_count + 1,
+  }
+}
+
+fn presses_all(room: Room, body: Armadillo, shape: Shape) -> Bool {
+  buttons = room.cells_with(:button(shape))
+  not buttons.is_empty() and buttons.all(cell => body.covers(cell))
 }

@@ -73,3 +73,19 @@ test "lying across the way out isn't enough, but curling up on it is" {
   expect not game.play("U").is_won() and game.play("U1").is_won()
   expect not game.play("U1U").is_won()
 }
+
+test "a gate opens when its buttons are pressed together, and then stays open" {
+  game = on("...# ...# a@aA ...#")
+  expect game.play("WEEE") fails :snagged(_, :shut_gate)
+  expect game.play("U").open_gates == [:round]
+  expect game.play("U3E").cell_of(:one) == Cell { x: 3, y: 2 }
+}
+
+test "buttons only open the gate of their own shape, and one that has none stays shut" {
+  expect on("b..# ...# a@aB .b.#").play("U3E") fails :snagged(_, :shut_gate)
+  expect on("@B").play("E") fails :snagged(_, :shut_gate)
+}
+
+test "a panel can't unfold into a gate by opening it in the same move" {
+  expect on(".A. ... a@a ...").play("U") fails :snagged(_, :shut_gate)
+}

@@ -1,10 +1,30 @@
 // What the game says to the player.
-import ./game { Refusal }
+import ./game { Game, Refusal, Snag }
+import ./room { Shape }
 
 pub fn explain(refusal: Refusal) -> Text {
   match refusal {
-    :snagged(spot, :no_room) => "There's no room for panel {spot.panel().number}."
+    :snagged(spot, snag) => explain_snag(spot.panel().number, snag)
     :is_flat => "Curl up first."
     :is_curled => "You're curled up already. Space unfolds."
   }
+}
+
+fn explain_snag(panel: Int, snag: Snag) -> Text {
+  match snag {
+    :no_room => "There's no room for panel {panel}."
+    :shut_gate => "A gate is in panel {panel}'s way. Press all of its buttons at once."
+  }
+}
+
+// Describes whatever a move changed that's worth a mention. Most moves give no sentences.
+pub fn news(before: Game, after: Game) -> List<Text> {
+  var sentences = List<Text>()
+  for shape in Shape.all {
+    if after.open_gates.has(shape) and not before.open_gates.has(shape) {
+      sentences.push("Click! The {shape.name} buttons open their gate.")
+    }
+  }
+
+  sentences
 }

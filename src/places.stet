@@ -10,15 +10,16 @@ pub fn Place.room(self) -> Room {
 pub const all: List<Place> = [
   Place {
     name: "The cutting mat",
-    hint: "Roll to the exit. The numbers on the floor show where your panels would unfold.",
+    hint: "Roll with the arrow keys. The numbers around you show where your panels would land, and "
+      + "Space unfolds them. Lie across both buttons to open the gate, then roll to the exit.",
     map: """
       .....#...#....
-      .....#.o.#....
+      .....#.o.#.aa.
       .....#.#......
       .....#.##.....
       ..@....##.....
       .....#..#.....
-      .....o=====.==
+      .....o=====A==
       o...oo##o....o
       =====###E...oo
       """,

@@ -4,7 +4,10 @@ import ./grid { Cell }
 // The kinds of clutter only differ in how they look.
 pub type Clutter = books | reel | ruler
 
-pub type Tile = floor | clutter(Clutter) | exit
+// A gate opens when all the buttons of its shape are pressed at once.
+pub type Shape = round | square
+
+pub type Tile = floor | clutter(Clutter) | button(Shape) | gate(Shape) | exit
 
 pub type Room { rows: List<List<Tile>>, pub readonly start: Cell }
 
@@ -15,6 +18,10 @@ table tile_for(symbol: Char) -> Tile? {
   '#'        => :clutter(:books)
   'o'        => :clutter(:reel)
   '='        => :clutter(:ruler)
+  'a'        => :button(:round)
+  'A'        => :gate(:round)
+  'b'        => :button(:square)
+  'B'        => :gate(:square)
   'E'        => :exit
   else       => none
 }
@@ -39,6 +46,17 @@ pub fn Room.parse(map: Str) -> Room {
 pub fn Room.height(self) -> Size { @rows.size }
 
 pub fn Room.width(self) -> Size { @rows[0].size }
+
+pub fn Room.cells_with(self, wanted: Tile) -> List<Cell> {
+  var cells = List<Cell>()
+  for y, row in @rows {
+    for x, tile in row {
+      if tile == wanted { cells.push(Cell { x, y }) }
+    }
+  }
+
+  cells
+}
 
 // There's clutter all around the edge of a room.
 pub fn Room.tile(self, cell: Cell) -> Tile { @rows.get(cell.y)?.get(cell.x) else :clutter(:books) }

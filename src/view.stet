@@ -45,10 +45,13 @@ fn play_screen(edit app: App) {
 }
 
 fn message(app: App) {
+  news = if app.previous_game() is some(before) { messages.news(before, app.game) } else { [] }
   if app.refusal is some(refusal) {
     ui.text(messages.explain(refusal), style: Style { color: :red, bold: true })
   } else if app.game.is_won() {
     ui.text("You're through!", style: Style { color: :green, bold: true })
+  } else if not news.is_empty() {
+    ui.text(news.join(" "), style: Style { color: :yellow })
   } else {
     ui.text(app.place().hint)
   }

@@ -61,3 +61,7 @@ test "a restart can be undone" {
   expect screen_after("ddr") == screen_after("")
   expect screen_after("ddrru") == screen_after("dd")
 }
+
+test "opening a gate is announced" {
+  expect screen_after("sd 1dwwwwddssddw ").contains("The round buttons open their gate")
+}
