@@ -2,7 +2,14 @@
 import ./game { Game, Move, Refusal }
 import ./places { Place }
 
+pub type Screen = map | playing
+
 pub type App {
+  pub readonly screen: Screen = :map,
+  // The position in `places.all` of the place that's being played, and of the map's cursor.
+  place_index: Size = 0,
+  pub selected: Size = 0,
+  pub readonly finished: Set<Size> = Set(),
   pub readonly game: Game,
   // The game as it was before each move that can be undone, oldest first.
   history: List<Frozen<Game>> = [],
@@ -12,7 +19,27 @@ pub type App {
 
 pub fn App.new() -> App { App { game: Game.start(places.all[0].room()) } }
 
-pub fn App.place(self) -> read Place { places.all[0] }
+pub fn App.place(self) -> read Place { places.all[@place_index] }
+
+pub fn App.open_map(edit self) { (@screen, @selected) = (:map, @place_index) }
+
+// A look at the map doesn't lose the player's progress in the place that they were in.
+pub fn App.enter_selected(edit self) {
+  if @selected != @place_index or @game.is_won() { @start_place(@selected) }
+  @screen = :playing
+}
+
+// Goes through the exit to the next place, or to the map after the last one.
+pub fn App.move_on(edit self) {
+  if @place_index + 1 < places.all.size { @start_place(@place_index + 1) } else { @open_map() }
+}
+
+fn App.start_place(edit self, index: Size) {
+  @place_index = index
+  @game = Game.start(@place().room())
+  @history.clear()
+  @refusal = none
+}
 
 // The game as it was before the last move, unless there's been none since the start.
 pub fn App.previous_game(self) -> read Game? {
@@ -43,6 +70,7 @@ pub fn App.restart(edit self) {
 fn App.advance_to(edit self, take next: Game) {
   @history.push(Frozen.of(replace(edit @game, next)))
   @refusal = none
+  if @game.is_won() { @finished.add(@place_index) }
 }
 
 pub fn App.undo(edit self) {

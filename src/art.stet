@@ -15,7 +15,6 @@ pub const paint: Rgb = (250, 140, 175)
 pub const pencil: Rgb = (70, 40, 20)
 pub const alarm: Rgb = (225, 60, 50)
 pub const white: Rgb = (255, 255, 255)
-const mat: Rgb = (26, 72, 58)
 
 // Returns a color that's this many percent of the way from one to another.
 pub fn mix(from: Rgb, to: Rgb, percent: Int) -> Rgb {
@@ -31,6 +30,8 @@ fn mix_channel(from: Int, to: Int, percent: Int) -> u8 { u8(from + (to - from) *
 pub fn style(ink: Rgb, paper: Rgb) -> Style {
   Style { color: :rgb(ink.0, ink.1, ink.2), background: :rgb(paper.0, paper.1, paper.2) }
 }
+
+pub fn ink_only(ink: Rgb) -> Style { Style { color: :rgb(ink.0, ink.1, ink.2) } }
 
 // A picture that fills one tile.
 pub data Sprite { top: Text, bottom: Text, ink: Rgb, paper: Rgb }
@@ -51,7 +52,7 @@ table button_look(shape: Shape) -> (Str, Rgb) {
   :square => ("[::]", (90, 225, 225))
 }
 
-pub fn tile_sprite(tile: Tile, cell: Cell, open_gates: [Shape]) -> Sprite {
+pub fn tile_sprite(tile: Tile, cell: Cell, mat: Rgb, open_gates: [Shape]) -> Sprite {
   floor = if (cell.x + cell.y) % 2 == 0 { mat } else { mix(mat, white, 4) }
   match tile {
     :floor => sprite("    ", "    ", white, floor)

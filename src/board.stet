@@ -1,6 +1,6 @@
 // Draws a place from above, with the armadillo in it.
 import extra/tui { Frame }
-import ./art { Sprite, tile_columns, tile_rows }
+import ./art { Rgb, Sprite, tile_columns, tile_rows }
 import ./game { Game }
 import ./grid { Cell }
 import ./net { Spot }
@@ -26,17 +26,17 @@ fn Camera.draw(self, edit frame: Frame, cell: Cell, sprite: Sprite) {
   sprite.draw(edit frame, cell.x * tile_columns - @column, cell.y * tile_rows - @row)
 }
 
-pub fn draw(edit frame: Frame, game: Game) {
+pub fn draw(edit frame: Frame, game: Game, mat: Rgb) {
   camera = Camera.following(game, frame)
   for y in 0..game.room.height() {
     for x in 0..game.room.width() {
-      camera.draw(edit frame, Cell { x, y }, ground(game, Cell { x, y }))
+      camera.draw(edit frame, Cell { x, y }, ground(game, mat, Cell { x, y }))
     }
   }
 
   body = game.armadillo
   for spot in body.net() {
-    sprite = if body.is_flat { art.panel_sprite(spot.panel()) } else { ghost(game, spot) }
+    sprite = if body.is_flat { art.panel_sprite(spot.panel()) } else { ghost(game, mat, spot) }
     camera.draw(edit frame, spot.cell, sprite)
   }
 
@@ -45,18 +45,18 @@ pub fn draw(edit frame: Frame, game: Game) {
   }
 }
 
-fn ground(game: Game, cell: Cell) -> Sprite {
-  art.tile_sprite(game.room.tile(cell), cell, game.open_gates)
+fn ground(game: Game, mat: Rgb, cell: Cell) -> Sprite {
+  art.tile_sprite(game.room.tile(cell), cell, mat, game.open_gates)
 }
 
 // Marks the tile where a panel would land if the cube unfolded, in red if it couldn't lie there.
-fn ghost(game: Game, spot: Spot) -> Sprite {
-  under = ground(game, spot.cell)
+fn ghost(game: Game, mat: Rgb, spot: Spot) -> Sprite {
+  under = ground(game, mat, spot.cell)
   fits = game.snag(spot) is none
   tint = if fits { art.panel_color(spot.panel()) } else { art.alarm }
   Sprite {
     ..under,
-    top: art.panel_label(spot.panel()) + if fits { " " } else { "×" },
+    top: if fits { "{art.panel_label(spot.panel())} " } else { " {spot.panel().number}× " },
     ink: art.mix(under.ink, art.white, 50),
     paper: art.mix(under.paper, tint, 25),
   }

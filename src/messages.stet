@@ -28,3 +28,7 @@ pub fn news(before: Game, after: Game) -> List<Text> {
 
   sentences
 }
+
+pub fn victory(game: Game) -> Text {
+  "You're through in {game.move_count} moves! Press Enter to go on."
+}

@@ -7,6 +7,7 @@ import ./cube { Panel }
 import ./grid { Direction }
 import ./messages
 import ./sidebar
+import ./title
 
 // The game is centered on a larger screen, and scrolls on a smaller one.
 const full_columns = 80
@@ -23,25 +24,37 @@ table keys_for(direction: Direction) -> (Key, Char) {
 pub fn show(edit app: App) {
   ui.with_size((columns, rows) => {
     margins = (max(columns - full_columns, 0) / 2, max(rows - full_rows, 0) / 2)
-    ui.column(height: :fill, padding: margins, () => play_screen(edit app))
+    ui.column(height: :fill, padding: margins, () => {
+      match app.screen {
+        :map => title.show(edit app, rows)
+        :playing => play_screen(edit app)
+      }
+
+      if ui.is_pressed(:char('q'), help: "quit") { ui.quit() }
+      ui.key_help()
+    })
   })
 }
 
 fn play_screen(edit app: App) {
   ui.with_size((columns, _) => ui.row(height: :fill, () => {
     ui.panel(app.place().name, width: :fill, () => {
-      ui.canvas((edit frame) => board.draw(edit frame, app.game))
+      ui.canvas((edit frame) => board.draw(edit frame, app.game, app.place().floor_color))
     })
 
     if columns >= 2 * sidebar.columns { sidebar.show(app.game) }
   }))
 
   ui.column(height: :fixed(3), padding: (1, 0), () => message(app))
-  movement_keys(edit app)
+  if not app.game.is_won() {
+    movement_keys(edit app)
+  } else if ui.is_pressed(:enter, help: "go on") {
+    app.move_on()
+  }
+
   if ui.is_pressed(:char('u'), help: "undo") or ui.is_pressed(:backspace) { app.undo() }
   if ui.is_pressed(:char('r'), help: "restart") { app.restart() }
-  if ui.is_pressed(:char('q'), help: "quit") { ui.quit() }
-  ui.key_help()
+  if ui.is_pressed(:char('m'), help: "map") { app.open_map() }
 }
 
 fn message(app: App) {
@@ -49,7 +62,7 @@ fn message(app: App) {
   if app.refusal is some(refusal) {
     ui.text(messages.explain(refusal), style: Style { color: :red, bold: true })
   } else if app.game.is_won() {
-    ui.text("You're through!", style: Style { color: :green, bold: true })
+    ui.text(messages.victory(app.game), style: Style { color: :green, bold: true })
   } else if not news.is_empty() {
     ui.text(news.join(" "), style: Style { color: :yellow })
   } else {

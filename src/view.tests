@@ -1,5 +1,7 @@
 // A Session runs the view with no terminal.
 import extra/tui { Frame }
+import ./game
+import ./places
 
 const up = "\x1b[A"
 const down = "\x1b[B"
@@ -10,11 +12,27 @@ fn render(edit session: ui.Session, edit app: App) -> Frame {
   session.render((edit provider) => with ui.View = edit provider { show(edit app) })
 }
 
-// Returns the text on the screen after these keys are typed.
-fn screen_after(keys: Str, size: (Int, Int) = (80, 24)) -> Text {
+// Returns the text on the screen after these keys are typed at the opening screen.
+fn screen_from_title(keys: Str, size: (Int, Int) = (80, 24)) -> Text {
   var app = App.new(), session = ui.Session.new(size)
   session.send_keys(keys)
   render(edit session, edit app).text()
+}
+
+// The same, but the keys are typed after entering one of the places.
+fn screen_after(keys: Str, place: Size = 0, size: (Int, Int) = (80, 24)) -> Text {
+  screen_from_title("{down.repeat(place)}\r{keys}", size)
+}
+
+// Returns the keys that play a place's walkthrough.
+fn keys_through(place: Size) -> Text {
+  game.moves(places.walkthroughs[place])
+    .map(move => match move {
+      :go(direction) => "{keys_for(direction).1}"
+      :unfold => " "
+      :curl_on(panel) => "{panel.number}"
+    })
+    .join("")
 }
 
 test "the screen shows the place, the cube and where it would unfold" {
@@ -44,6 +62,7 @@ test "a small screen scrolls to keep the cube in view" {
 }
 
 test "a screen of any size can be drawn" (columns: u8, rows: u8) {
+  _ = screen_from_title("", size: (Int(columns), Int(rows)))
   _ = screen_after("d ", size: (Int(columns), Int(rows)))
 }
 
@@ -64,4 +83,27 @@ test "a restart can be undone" {
 
 test "opening a gate is announced" {
   expect screen_after("sd 1dwwwwddssddw ").contains("The round buttons open their gate")
+}
+
+test "the whole game can be played from the keyboard" {
+  var keys = "\r"
+  for place in 0..places.all.size { keys.add("{keys_through(place)}\r") }
+  ending = screen_from_title(keys)
+  expect ending.contains("all through the craft room") and ending.count("✓") == places.all.size
+}
+
+test "the armadillo waits at the exit until Enter" {
+  expect screen_after("{keys_through(0)}d ").contains("You're through in 25 moves")
+  expect screen_after("{keys_through(0)}\r") == screen_after("", place: 1)
+}
+
+test "a look at the map loses nothing, but another place starts afresh" {
+  expect screen_after("ddm\r") == screen_after("dd")
+  expect screen_after("ddm{down}\ru") == screen_after("", place: 1)
+  expect screen_after("{keys_through(0)}m\r") == screen_after("")
+}
+
+test "every hint fits on the screen" {
+  place = each(0..places.all.size)
+  expect not screen_after("", place).contains("…")
 }

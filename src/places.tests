@@ -1,0 +1,19 @@
+import ./game { Game }
+
+// A way through each place, in the notation of `game.moves`.
+pub const walkthroughs: List<Text> = [
+  "SEU1 ENNNNEESSEENU 1SU1SWWW",
+  "NWNU NEE5 ESESSSU ENWNN1 ENEESEESS",
+]
+
+test "every place can be finished" {
+  expect walkthroughs.size == all.size
+  index = each(0..all.size)
+  var played = Game.start(all[index].room())
+  for move in game.moves(walkthroughs[index]) {
+    expect not played.is_won()
+    played = played.after(move)
+  }
+
+  expect played.is_won()
+}

@@ -1,0 +1,80 @@
+// The opening screen, which is also the map from which a place is chosen.
+import extra/term_ui as ui
+import extra/tui { Frame, Style }
+import ./app { App }
+import ./art { Rgb }
+import ./places
+
+// Each letter is a pixel, and each row of the screen shows two rows of them.
+const portrait = """
+  ...................ccdcccdcc..............
+  ................ccdcccdcccdccc............
+  .......p..p...ccccdcccdcccdcccdc..........
+  .......pp.pp.cccccdcccdcccdcccdccc........
+  .......pppppdcccccdcccdcccdcccdcccc.......
+  .....pppppppdcccccdcccdcccdcccdcccc.......
+  ....ppkpppppdcccccdcccdcccdcccdccccd.....d
+  ..ppppppppppdcccccdcccdcccdcccdccccddd..dd
+  kpppppppppp.ddddddddddddddddddddddd.ddddd.
+  ...............cc..dd......dd..cc.........
+  ..............ccc.ddd.....ddd.ccc.........
+  ..........................................
+  """
+
+table pixel_color(letter: u8) -> Rgb? {
+  'c'  => art.cardboard
+  'd'  => art.mix(art.cardboard, art.pencil, 45)
+  'p'  => art.paint
+  'k'  => art.pencil
+  else => none
+}
+
+fn draw_portrait(edit frame: Frame) {
+  lines = portrait.lines()
+  left = (frame.columns - lines[0].size) / 2
+  for row in 0..lines.size / 2 {
+    for x in 0..lines[0].size {
+      match (pixel_color(lines[2 * row][x]), pixel_color(lines[2 * row + 1][x])) {
+        (some(upper), some(lower)) => frame.put(left + x, row, "▀", art.style(upper, lower))
+        (some(upper), none) => frame.put(left + x, row, "▀", art.ink_only(upper))
+        (none, some(lower)) => frame.put(left + x, row, "▄", art.ink_only(lower))
+        (none, none) => {}
+      }
+    }
+  }
+}
+
+pub fn show(edit app: App, rows: Size) {
+  // The list matters more than the picture.
+  if rows >= 22 {
+    ui.spacer()
+    ui.canvas(height: :fixed(6), (edit frame) => draw_portrait(edit frame))
+  }
+
+  ui.label("THE CARDBOARD ARMADILLO", style: Style { bold: true }, align: :center)
+  ui.text(greeting(app), align: :center)
+  ui.row(padding: (0, 1), () => {
+    ui.spacer()
+    ui.panel("The craft room", width: :fixed(44), () => place_list(edit app))
+    ui.spacer()
+  })
+
+  ui.spacer()
+  if ui.is_pressed(:enter, help: "explore") or ui.is_pressed(:char(' ')) { app.enter_selected() }
+}
+
+fn greeting(app: App) -> Str {
+  if app.finished.size == places.all.size {
+    "You've been all through the craft room, and your paint is still perfect."
+  } else {
+    "Six panels, five hinges and one painted face, loose in a craft room."
+  }
+}
+
+fn place_list(edit app: App) {
+  count = places.all.size
+  app.selected = ui.list("places", count, app.selected, height: :at_most(count), index => {
+    mark = if app.finished.has(index) { "✓" } else { " " }
+    ui.label(" {mark} {places.all[index].name}")
+  })
+}
