@@ -71,6 +71,7 @@ pub fn tile_sprite(tile: Tile, cell: Cell, mat: Rgb, open_gates: [Shape]) -> Spr
       if open_gates.has(shape) { return sprite("┌  ┐", "└  ┘", color, floor) }
       sprite("╫╫╫╫", button, pencil, color)
     }
+    :gap => sprite("░░░░", "░░░░", (22, 22, 30), (4, 4, 8))
     :exit => sprite("╭──╮", "EXIT", (20, 70, 30), (150, 235, 150))
   }
 }
@@ -85,9 +86,18 @@ pub fn panel_label(panel: Panel) -> Text {
   "{mark}{panel.number}{mark}"
 }
 
-pub fn panel_sprite(panel: Panel) -> Sprite {
+// A panel hides the tile that it lies on, so it has a mark for those that matter.
+pub fn panel_sprite(panel: Panel, under: Tile) -> Sprite {
   top = if panel == :one { "╭••╮" } else { "╭──╮" }
-  sprite(top, "╰{panel.number}─╯", pencil, panel_color(panel))
+  mark = match under {
+    :button(_) => "●"
+    :gap => "░"
+    :exit => "E"
+    else => "─"
+  }
+
+  shadow = if under is :gap { 25 } else { 0 }
+  sprite(top, "╰{panel.number}{mark}╯", pencil, mix(panel_color(panel), pencil, shadow))
 }
 
 // The cube is seen from above, with its eyes on the side where its painted face is.

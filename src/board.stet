@@ -36,7 +36,7 @@ pub fn draw(edit frame: Frame, game: Game, mat: Rgb) {
 
   body = game.armadillo
   for spot in body.net() {
-    sprite = if body.is_flat { art.panel_sprite(spot.panel()) } else { ghost(game, mat, spot) }
+    sprite = if body.is_flat { flat_panel(game, spot) } else { ghost(game, mat, spot) }
     camera.draw(edit frame, spot.cell, sprite)
   }
 
@@ -49,10 +49,14 @@ fn ground(game: Game, mat: Rgb, cell: Cell) -> Sprite {
   art.tile_sprite(game.room.tile(cell), cell, mat, game.open_gates)
 }
 
+fn flat_panel(game: Game, spot: Spot) -> Sprite {
+  art.panel_sprite(spot.panel(), game.room.tile(spot.cell))
+}
+
 // Marks the tile where a panel would land if the cube unfolded, in red if it couldn't lie there.
 fn ghost(game: Game, mat: Rgb, spot: Spot) -> Sprite {
   under = ground(game, mat, spot.cell)
-  fits = game.snag(spot) is none
+  fits = not game.snagged_spots(game.armadillo.unfolded()).has(spot)
   tint = if fits { art.panel_color(spot.panel()) } else { art.alarm }
   Sprite {
     ..under,

@@ -2,13 +2,14 @@
 import ./armadillo { Armadillo }
 import ./cube { Panel }
 import ./grid { Direction }
+import ./hinges { Hinges }
 import ./net { Spot }
 import ./room { Room, Shape, Tile }
 
 pub type Move = go(Direction) | unfold | curl_on(Panel)
 
 // Why one panel can't lie where a move would put it.
-pub type Snag = no_room | shut_gate
+pub type Snag = no_room | shut_gate | would_fall | would_droop
 
 pub type Refusal = snagged(Spot, Snag) | is_flat | is_curled
 
@@ -20,6 +21,8 @@ pub type Game {
 }
   // No panel is ever inside clutter or a shut gate.
   claim every spot in @armadillo.footprint() { has_room(@room.tile(spot.cell), @open_gates) }
+  // It never falls, since some panel is always on firm ground.
+  claim any spot in @armadillo.footprint() { @room.tile(spot.cell) is not :gap }
 
 spec fn has_room(tile: Tile, open_gates: [Shape]) -> Bool {
   tile is not :clutter(_) and every shape: Shape { tile != :gate(shape) or open_gates.has(shape) }
@@ -48,19 +51,35 @@ pub fn Game.is_won(self) -> Bool {
   not @armadillo.is_flat and @room.tile(@armadillo.base.cell) is :exit
 }
 
-// Returns what stops a panel from lying on this spot, or none if nothing does.
-pub fn Game.snag(self, spot: Spot) -> Snag? {
+// The spots on which a body's panels couldn't lie.
+pub fn Game.snagged_spots(self, body: Armadillo) -> List<Spot> {
+  footprint = body.footprint()
+  footprint.filter(spot => @snag(body, footprint, spot) is not none)
+}
+
+// Returns what stops one of a body's panels from lying on its spot, or none if nothing does.
+fn Game.snag(self, body: Armadillo, footprint: [Spot], spot: Spot) -> Snag? {
   match @room.tile(spot.cell) {
     :clutter(_) => :no_room
     :gate(shape) if not @open_gates.has(shape) => :shut_gate
-    :floor | :button(_) | :gate(_) | :exit => none
+    :gap if not body.is_flat => :would_fall
+    :gap if not is_held_up(@room, body.hinges, footprint, spot.panel()) => :would_droop
+    :floor | :button(_) | :gate(_) | :gap | :exit => none
   }
+}
+
+// Cardboard is only stiff enough to reach one panel past firm ground.
+fn is_held_up(room: Room, hinges: Hinges, footprint: [Spot], panel: Panel) -> Bool {
+  footprint.any(spot => hinges.joins(panel, spot.panel()) and room.tile(spot.cell) is not :gap)
 }
 
 // Puts the body down in its new position, if every panel can lie there.
 fn Game.landed(self, body: Armadillo) -> Game {
-  for spot in body.footprint() {
-    if @snag(spot) is some(snag) { fail Refusal.snagged(spot, snag) }
+  footprint = body.footprint()
+  for at, spot in footprint {
+    invariant at == 0 or any firm in footprint { @room.tile(firm.cell) is not :gap }
+
+    if @snag(body, footprint, spot) is some(snag) { fail Refusal.snagged(spot, snag) }
   }
 
   Game {

@@ -89,3 +89,21 @@ test "buttons only open the gate of their own shape, and one that has none stays
 test "a panel can't unfold into a gate by opening it in the same move" {
   expect on(".A. ... a@a ...").play("U") fails :snagged(_, :shut_gate)
 }
+
+test "a cube can't roll into a gap, or curl up over one" {
+  expect on("@:.").play("E") fails :snagged(_, :would_fall)
+  expect on("... ::: .@. ...").play("U2") fails :snagged(_, :would_fall)
+}
+
+test "a flat body bridges a gap, and curls up on the far side" {
+  expect on(".E. ::: .@. ...").play("U1").is_won()
+}
+
+test "a panel over a gap needs a hinge to a panel on firm ground" {
+  overhanging = on("::: ::: ... .@. ...").play("U")
+  expect overhanging.play("N") fails :snagged(_, :would_droop)
+
+  // The arms are beside firm ground here, but their only hinges are to a panel over the gap.
+  bridging = on("... ... ::: .@. ...").play("U")
+  expect bridging.play("N") fails :snagged(_, :would_droop)
+}

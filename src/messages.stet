@@ -14,6 +14,9 @@ fn explain_snag(panel: Int, snag: Snag) -> Text {
   match snag {
     :no_room => "There's no room for panel {panel}."
     :shut_gate => "A gate is in panel {panel}'s way. Press all of its buttons at once."
+    :would_fall => "A cube would fall down that gap."
+    :would_droop =>
+      "Panel {panel} would droop into the gap. It needs a hinge to one on firm ground."
   }
 }
 

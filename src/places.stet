@@ -42,4 +42,21 @@ pub const all: List<Place> = [
       #######o...o##
       """,
   },
+  Place {
+    name: "The table's edge",
+    hint: "A flat panel can hang over a gap if it's hinged to one on firm ground. Reach your long "
+      + "neck across, then press the number of the panel on the far side to curl up there.",
+    floor_color: (84, 56, 40),
+    map: """
+      ....o:...o:...
+      .....:....:...
+      .....:....:..o
+      ..@..:....::::
+      .....:o..o::::
+      o...o:::::::::
+      =====::...:..o
+      ::::::o...:..E
+      ::::::o...:o..
+      """,
+  },
 ]

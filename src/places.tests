@@ -4,6 +4,7 @@ import ./game { Game }
 pub const walkthroughs: List<Text> = [
   "SEU1 ENNNNEESSEENU 1SU1SWWW",
   "NWNU NEE5 ESESSSU ENWNN1 ENEESEESS",
+  "SEUE1 ENESSUS5 EU1EE",
 ]
 
 test "every place can be finished" {

@@ -7,7 +7,7 @@ pub type Clutter = books | reel | ruler
 // A gate opens when all the buttons of its shape are pressed at once.
 pub type Shape = round | square
 
-pub type Tile = floor | clutter(Clutter) | button(Shape) | gate(Shape) | exit
+pub type Tile = floor | clutter(Clutter) | button(Shape) | gate(Shape) | gap | exit
 
 pub type Room { rows: List<List<Tile>>, pub readonly start: Cell }
 
@@ -22,6 +22,7 @@ table tile_for(symbol: Char) -> Tile? {
   'A'        => :gate(:round)
   'b'        => :button(:square)
   'B'        => :gate(:square)
+  ':'        => :gap
   'E'        => :exit
   else       => none
 }
