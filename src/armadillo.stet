@@ -5,7 +5,7 @@ import ./hinges { Hinges }
 import ./net { Spot }
 
 // `base` is the bottom of the cube, or the panel that a flat body unfolded from.
-pub data Armadillo { hinges: Hinges, base: Spot, is_flat: Bool = false }
+pub data Armadillo { hinges: Hinges, base: Spot, is_flat: Bool = false, damp: List<Panel> = [] }
 
 pub fn Armadillo.new(cell: Cell) -> Armadillo {
   Armadillo { hinges: Hinges.cross(), base: Spot { cell, pose: Pose.upright() } }

@@ -12,6 +12,7 @@ pub type Rgb = (u8, u8, u8)
 
 pub const cardboard: Rgb = (222, 178, 120)
 pub const paint: Rgb = (250, 140, 175)
+const wet_cardboard: Rgb = (135, 165, 190)
 pub const pencil: Rgb = (70, 40, 20)
 pub const alarm: Rgb = (225, 60, 50)
 pub const white: Rgb = (255, 255, 255)
@@ -26,6 +27,8 @@ pub fn mix(from: Rgb, to: Rgb, percent: Int) -> Rgb {
 }
 
 fn mix_channel(from: Int, to: Int, percent: Int) -> u8 { u8(from + (to - from) * percent / 100) }
+
+pub fn is_light(color: Rgb) -> Bool { Int(color.0) + color.1 + color.2 > 420 }
 
 pub fn style(ink: Rgb, paper: Rgb) -> Style {
   Style { color: :rgb(ink.0, ink.1, ink.2), background: :rgb(paper.0, paper.1, paper.2) }
@@ -72,45 +75,60 @@ pub fn tile_sprite(tile: Tile, cell: Cell, mat: Rgb, open_gates: [Shape]) -> Spr
       sprite("╫╫╫╫", button, pencil, color)
     }
     :gap => sprite("░░░░", "░░░░", (22, 22, 30), (4, 4, 8))
+    :puddle => sprite("    ", " ~~ ", (130, 190, 255), mix((30, 80, 165), floor, 20))
+    :sponge => sprite("°∘°∘", "∘°∘°", (150, 120, 20), (245, 225, 80))
     :exit => sprite("╭──╮", "EXIT", (20, 70, 30), (150, 235, 150))
   }
 }
 
-pub fn panel_color(panel: Panel) -> Rgb {
-  if panel == :one { paint } else { cardboard }
+pub fn panel_color(body: Armadillo, panel: Panel) -> Rgb {
+  if panel == cube.painted {
+    paint
+  } else if body.damp.has(panel) {
+    wet_cardboard
+  } else {
+    cardboard
+  }
 }
 
-// A panel's number in three columns, with eyes if it's painted.
-pub fn panel_label(panel: Panel) -> Text {
-  mark = if panel == :one { "•" } else { " " }
-  "{mark}{panel.number}{mark}"
+// A panel's eyes if it's painted, or its drips if it's damp.
+fn panel_marking(body: Armadillo, panel: Panel) -> Str? {
+  if panel == cube.painted { "•" } else if body.damp.has(panel) { "~" } else { none }
+}
+
+// A panel's number and markings, in three columns.
+pub fn panel_label(body: Armadillo, panel: Panel) -> Text {
+  marking = panel_marking(body, panel) else " "
+  "{marking}{panel.number}{marking}"
 }
 
 // A panel hides the tile that it lies on, so it has a mark for those that matter.
-pub fn panel_sprite(panel: Panel, under: Tile) -> Sprite {
-  top = if panel == :one { "╭••╮" } else { "╭──╮" }
+pub fn panel_sprite(body: Armadillo, panel: Panel, under: Tile) -> Sprite {
+  top = "╭{(panel_marking(body, panel) else "─").repeat(2)}╮"
   mark = match under {
     :button(_) => "●"
     :gap => "░"
+    :puddle => "~"
+    :sponge => "°"
     :exit => "E"
     else => "─"
   }
 
   shadow = if under is :gap { 25 } else { 0 }
-  sprite(top, "╰{panel.number}{mark}╯", pencil, mix(panel_color(panel), pencil, shadow))
+  sprite(top, "╰{panel.number}{mark}╯", pencil, mix(panel_color(body, panel), pencil, shadow))
 }
 
 // The cube is seen from above, with its eyes on the side where its painted face is.
 pub fn cube_sprite(body: Armadillo) -> Sprite {
   pose = body.base.pose
-  (top, bottom) = match Direction.all.first_where(way => pose.side(way) == :one) {
+  (top, bottom) = match Direction.all.first_where(way => pose.side(way) == cube.painted) {
     some(:north) => ("╔••╗", "╚══╝")
     some(:east) => ("╔══•", "╚══•")
     some(:south) => ("╔══╗", "╚••╝")
     some(:west) => ("•══╗", "•══╝")
-    none if pose.top() == :one => ("╔••╗", "╚╰╯╝")
+    none if pose.top() == cube.painted => ("╔••╗", "╚╰╯╝")
     none => ("╔══╗", "╚══╝")
   }
 
-  sprite(top, bottom, pencil, panel_color(pose.top()))
+  sprite(top, bottom, pencil, panel_color(body, pose.top()))
 }

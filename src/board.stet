@@ -50,18 +50,19 @@ fn ground(game: Game, mat: Rgb, cell: Cell) -> Sprite {
 }
 
 fn flat_panel(game: Game, spot: Spot) -> Sprite {
-  art.panel_sprite(spot.panel(), game.room.tile(spot.cell))
+  art.panel_sprite(game.armadillo, spot.panel(), game.room.tile(spot.cell))
 }
 
 // Marks the tile where a panel would land if the cube unfolded, in red if it couldn't lie there.
 fn ghost(game: Game, mat: Rgb, spot: Spot) -> Sprite {
+  (body, panel) = (game.armadillo, spot.panel())
+  fits = not game.snagged_spots(body.unfolded()).has(spot)
   under = ground(game, mat, spot.cell)
-  fits = not game.snagged_spots(game.armadillo.unfolded()).has(spot)
-  tint = if fits { art.panel_color(spot.panel()) } else { art.alarm }
+  paper = art.mix(under.paper, if fits { art.panel_color(body, panel) } else { art.alarm }, 25)
   Sprite {
-    ..under,
-    top: if fits { "{art.panel_label(spot.panel())} " } else { " {spot.panel().number}× " },
-    ink: art.mix(under.ink, art.white, 50),
-    paper: art.mix(under.paper, tint, 25),
+    top: if fits { "{art.panel_label(body, panel)} " } else { " {panel.number}× " },
+    bottom: under.bottom,
+    ink: if art.is_light(paper) { art.pencil } else { art.mix(under.ink, art.white, 70) },
+    paper,
   }
 }

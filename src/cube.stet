@@ -11,6 +11,8 @@ pub table Panel | number: Int {
   six           | 6
 }
 
+pub const painted: Panel = :one
+
 pub table opposite(panel: Panel) -> Panel {
   :one   => :six
   :two   => :five

@@ -9,7 +9,7 @@ import ./room { Room, Shape, Tile }
 pub type Move = go(Direction) | unfold | curl_on(Panel)
 
 // Why one panel can't lie where a move would put it.
-pub type Snag = no_room | shut_gate | would_fall | would_droop
+pub type Snag = no_room | shut_gate | would_fall | would_droop | too_soggy | paint_would_run
 
 pub type Refusal = snagged(Spot, Snag) | is_flat | is_curled
 
@@ -21,11 +21,29 @@ pub type Game {
 }
   // No panel is ever inside clutter or a shut gate.
   claim every spot in @armadillo.footprint() { has_room(@room.tile(spot.cell), @open_gates) }
+  // The painted face is never in a puddle, and is never damp.
+  claim every spot in @armadillo.footprint() {
+    spot.panel() != :one or @room.tile(spot.cell) is not :puddle
+  }
+  claim not @armadillo.damp.has(:one)
   // It never falls, since some panel is always on firm ground.
   claim any spot in @armadillo.footprint() { @room.tile(spot.cell) is not :gap }
 
 spec fn has_room(tile: Tile, open_gates: [Shape]) -> Bool {
   tile is not :clutter(_) and every shape: Shape { tile != :gate(shape) or open_gates.has(shape) }
+}
+
+spec fn touches(room: Room, footprint: [Spot], panel: Panel, tile: Tile) -> Bool {
+  any spot in footprint { spot.panel() == panel and room.tile(spot.cell) == tile }
+}
+
+// Only a panel's own touch of a puddle or a sponge changes whether it's damp.
+spec fn dampness_follows(room: Room, footprint: [Spot], before: [Panel], after: [Panel]) -> Bool {
+  every panel: Panel {
+    after.has(panel)
+      == (touches(room, footprint, panel, :puddle)
+        or (before.has(panel) and not touches(room, footprint, panel, :sponge)))
+  }
 }
 
 pub fn Game.start(take room: Room) -> Game {
@@ -37,6 +55,10 @@ pub fn Game.start(take room: Room) -> Game {
 
 // Returns the game after a move, or fails with the reason that it's refused.
 pub fn Game.after(self, move: Move) -> Game {
+  claim if succeeds {
+    dampness_follows(@room, result.armadillo.footprint(), @armadillo.damp, result.armadillo.damp)
+  }
+
   match move {
     :go(direction) => @landed(@armadillo.moved(direction))
     :unfold if @armadillo.is_flat => fail Refusal.is_flat
@@ -64,7 +86,9 @@ fn Game.snag(self, body: Armadillo, footprint: [Spot], spot: Spot) -> Snag? {
     :gate(shape) if not @open_gates.has(shape) => :shut_gate
     :gap if not body.is_flat => :would_fall
     :gap if not is_held_up(@room, body.hinges, footprint, spot.panel()) => :would_droop
-    :floor | :button(_) | :gate(_) | :gap | :exit => none
+    :gap if body.damp.has(spot.panel()) => :too_soggy
+    :puddle if spot.panel() == cube.painted => :paint_would_run
+    :floor | :button(_) | :gate(_) | :gap | :puddle | :sponge | :exit => none
   }
 }
 
@@ -84,7 +108,7 @@ fn Game.landed(self, body: Armadillo) -> Game {
 
   Game {
     ..self,
-    armadillo: body,
+    armadillo: Armadillo { ..body, damp: damp_panels(@room, footprint, @armadillo.damp) },
     open_gates: Shape.all.filter(
       shape => @open_gates.has(shape) or presses_all(@room, body, shape)
     ),
@@ -95,4 +119,17 @@ fn Game.landed(self, body: Armadillo) -> Game {
 fn presses_all(room: Room, body: Armadillo, shape: Shape) -> Bool {
   buttons = room.cells_with(:button(shape))
   not buttons.is_empty() and buttons.all(cell => body.covers(cell))
+}
+
+fn damp_panels(room: Room, footprint: [Spot], were_damp: [Panel]) -> List<Panel> {
+  claim dampness_follows(room, footprint, were_damp, result)
+
+  Panel.all.filter(panel => {
+    if lies_on(room, footprint, panel, :puddle) { return true }
+    were_damp.has(panel) and not lies_on(room, footprint, panel, :sponge)
+  })
+}
+
+fn lies_on(room: Room, footprint: [Spot], panel: Panel, tile: Tile) -> Bool {
+  footprint.any(spot => spot.panel() == panel and room.tile(spot.cell) == tile)
 }

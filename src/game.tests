@@ -107,3 +107,32 @@ test "a panel over a gap needs a hinge to a panel on firm ground" {
   bridging = on("... ... ::: .@. ...").play("U")
   expect bridging.play("N") fails :snagged(_, :would_droop)
 }
+
+test "the painted face won't roll, unfold or shuffle into a puddle" {
+  expect on("@.~").play("EE") fails :snagged(_, :paint_would_run)
+  expect on(".~. ... .@. ...").play("U") fails :snagged(_, :paint_would_run)
+  expect on("..~. .... .@.. ....").play("UE") fails :snagged(_, :paint_would_run)
+}
+
+test "dampness stays with the panel that touched the puddle" {
+  game = on("..... ..... .@~.. ..... .....").play("E")
+  expect game.armadillo.damp == [:three]
+  expect game.play("NWSS").armadillo.damp == [:three]
+  expect game.play("WU").armadillo.damp == [:three]
+}
+
+test "a flat body gets damp wherever it lies in a puddle" {
+  expect on("... ... ~@~ ...").play("U6").armadillo.damp == [:three, :four]
+}
+
+test "a sponge dries only the panel that touches it" {
+  game = on("@~..~*.*").play("EEEE")
+  expect game.armadillo.damp == [:three, :six]
+  expect game.play("EEE").armadillo.damp == [:six]
+}
+
+test "a damp panel can't hang over a gap, though it can hold up one that does" {
+  expect on("... ::: ... .@. ...").play("UN").armadillo.damp.is_empty()
+  expect on("... ::: .~. .@. ...").play("UN") fails :snagged(_, :too_soggy)
+  expect on("::: .~. .@. ...").play("U").armadillo.damp == [:two]
+}

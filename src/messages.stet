@@ -17,6 +17,8 @@ fn explain_snag(panel: Int, snag: Snag) -> Text {
     :would_fall => "A cube would fall down that gap."
     :would_droop =>
       "Panel {panel} would droop into the gap. It needs a hinge to one on firm ground."
+    :too_soggy => "Panel {panel} is too damp to hang over a gap. Dry it on a sponge."
+    :paint_would_run => "That would put your painted face in a puddle!"
   }
 }
 
@@ -27,6 +29,10 @@ pub fn news(before: Game, after: Game) -> List<Text> {
     if after.open_gates.has(shape) and not before.open_gates.has(shape) {
       sentences.push("Click! The {shape.name} buttons open their gate.")
     }
+  }
+
+  for panel in before.armadillo.damp {
+    if not after.armadillo.damp.has(panel) { sentences.push("Panel {panel.number} is dry again.") }
   }
 
   sentences

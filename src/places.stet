@@ -59,4 +59,38 @@ pub const all: List<Place> = [
       ::::::o...:o..
       """,
   },
+  Place {
+    name: "The spilled water jar",
+    hint: "Puddles make cardboard damp, but they'd ruin your painted face, panel 1. With your eyes "
+      + "to one side you can roll straight on safely. To turn them, roll around in a circle.",
+    floor_color: (84, 56, 40),
+    map: """
+      ....#####o~~~.
+      .@..~~~~~~~o~#
+      ....#####~~~~#
+      o..o#####o~###
+      ======o###~###
+      ###o~~~~o#~~~o
+      E~~~~o~~~~~.~~
+      ###o.~~~##o~~~
+      ########====oo
+      """,
+  },
+  Place {
+    name: "The draining board",
+    hint: "A damp panel is too soggy to hang over a gap, and the yellow sponge only dries the panel "
+      + "that touches it. Which panel will be your bridge?",
+    floor_color: (48, 54, 64),
+    map: """
+      ....o##o...:..
+      .@..====...:..
+      ....~~~~...:..
+      ....====...:.E
+      o..o##*o..o:..
+      ==~===.....:::
+      o~~~#..o...:::
+      .~o~#....o.:::
+      ##############
+      """,
+  },
 ]

@@ -5,6 +5,8 @@ pub const walkthroughs: List<Text> = [
   "SEU1 ENNNNEESSEENU 1SU1SWWW",
   "NWNU NEE5 ESESSSU ENWNN1 ENEESEESS",
   "SEUE1 ENESSUS5 EU1EE",
+  "ENESEEEEEESESSSSEESENWWWWWWWSWWNWWWW",
+  "SEEEEEEEESUW4WNSEUE1NESU5",
 ]
 
 test "every place can be finished" {

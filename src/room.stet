@@ -7,7 +7,15 @@ pub type Clutter = books | reel | ruler
 // A gate opens when all the buttons of its shape are pressed at once.
 pub type Shape = round | square
 
-pub type Tile = floor | clutter(Clutter) | button(Shape) | gate(Shape) | gap | exit
+pub type Tile =
+  | floor
+  | clutter(Clutter)
+  | button(Shape)
+  | gate(Shape)
+  | gap
+  | puddle
+  | sponge
+  | exit
 
 pub type Room { rows: List<List<Tile>>, pub readonly start: Cell }
 
@@ -23,6 +31,8 @@ table tile_for(symbol: Char) -> Tile? {
   'b'        => :button(:square)
   'B'        => :gate(:square)
   ':'        => :gap
+  '~'        => :puddle
+  '*'        => :sponge
   'E'        => :exit
   else       => none
 }

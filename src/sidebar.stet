@@ -19,6 +19,10 @@ pub fn show(game: Game) {
     ui.label(if body.is_flat { "Your shape:" } else { "Space unfolds to:" })
     ui.canvas(height: :fixed(5), (edit frame) => draw_net(edit frame, body))
     ui.separator()
+    if not body.damp.is_empty() {
+      ui.label("Damp: {body.damp.map(panel => "{panel.number}").join(" ")}")
+    }
+
     ui.spacer()
     ui.label("Moves: {game.move_count}")
   })
@@ -38,7 +42,7 @@ fn rolling_help(body: Armadillo) {
     pose = body.base.pose
     frame.put(center, 1, "({pose.bottom.number})", tui.Style {})
     for way in Direction.all {
-      draw_chip(edit frame, center + way.dx * chip_columns, 1 + way.dy, pose.side(way))
+      draw_chip(edit frame, center + way.dx * chip_columns, 1 + way.dy, body, pose.side(way))
     }
   })
 }
@@ -49,7 +53,7 @@ fn draw_net(edit frame: Frame, body: Armadillo) {
   left = centering_offset(spots.map(spot => spot.cell.x), chip_columns, frame.columns)
   top = centering_offset(spots.map(spot => spot.cell.y), 1, frame.rows)
   for spot in spots {
-    draw_chip(edit frame, left + spot.cell.x * chip_columns, top + spot.cell.y, spot.panel())
+    draw_chip(edit frame, left + spot.cell.x * chip_columns, top + spot.cell.y, body, spot.panel())
   }
 }
 
@@ -58,6 +62,11 @@ fn centering_offset(positions: [Int], item_size: Int, room: Int) -> Int {
   (room - (last - first + 1) * item_size) / 2 - first * item_size
 }
 
-fn draw_chip(edit frame: Frame, column: Int, row: Int, panel: Panel) {
-  frame.put(column, row, art.panel_label(panel), art.style(art.pencil, art.panel_color(panel)))
+fn draw_chip(edit frame: Frame, column: Int, row: Int, body: Armadillo, panel: Panel) {
+  frame.put(
+    column,
+    row,
+    art.panel_label(body, panel),
+    art.style(art.pencil, art.panel_color(body, panel)),
+  )
 }

@@ -107,3 +107,8 @@ test "every hint fits on the screen" {
   place = each(0..places.all.size)
   expect not screen_after("", place).contains("…")
 }
+
+test "a damp panel is marked wherever it's drawn" {
+  screen = screen_after("sddd", place: 4)
+  expect screen.contains("Damp: 4") and screen.contains("~4~")
+}
