@@ -77,6 +77,8 @@ pub fn tile_sprite(tile: Tile, cell: Cell, mat: Rgb, open_gates: [Shape]) -> Spr
     :gap => sprite("░░░░", "░░░░", (22, 22, 30), (4, 4, 8))
     :puddle => sprite("    ", " ~~ ", (130, 190, 255), mix((30, 80, 165), floor, 20))
     :sponge => sprite("°∘°∘", "∘°∘°", (150, 120, 20), (245, 225, 80))
+    :item(:scissors) => sprite("    ", " 8< ", white, mix(floor, (200, 70, 200), 45))
+    :item(:tape) => sprite("    ", "(o)_", white, mix(floor, (200, 70, 200), 45))
     :exit => sprite("╭──╮", "EXIT", (20, 70, 30), (150, 235, 150))
   }
 }

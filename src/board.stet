@@ -46,7 +46,7 @@ pub fn draw(edit frame: Frame, game: Game, mat: Rgb) {
 }
 
 fn ground(game: Game, mat: Rgb, cell: Cell) -> Sprite {
-  art.tile_sprite(game.room.tile(cell), cell, mat, game.open_gates)
+  art.tile_sprite(game.tile(cell), cell, mat, game.open_gates)
 }
 
 fn flat_panel(game: Game, spot: Spot) -> Sprite {

@@ -1,22 +1,32 @@
 // The rules: which moves a room allows, and what comes of them. Nothing here knows of the screen.
 import ./armadillo { Armadillo }
 import ./cube { Panel }
-import ./grid { Direction }
-import ./hinges { Hinges }
+import ./grid { Cell, Direction }
+import ./hinges { Fault, Hinges, Pair }
 import ./net { Spot }
-import ./room { Room, Shape, Tile }
+import ./room { Item, Room, Shape, Tile }
 
-pub type Move = go(Direction) | unfold | curl_on(Panel)
+pub type Move = go(Direction) | unfold | curl_on(Panel) | move_hinge(cut: Pair, taped: Pair)
 
 // Why one panel can't lie where a move would put it.
 pub type Snag = no_room | shut_gate | would_fall | would_droop | too_soggy | paint_would_run
 
-pub type Refusal = snagged(Spot, Snag) | is_flat | is_curled
+pub type Refusal =
+  | snagged(Spot, Snag)
+  | is_flat
+  | is_curled
+  | no_scissors
+  | no_tape
+  | breaks_body(Fault)
+  | tape_slips(Panel)
 
 pub type Game {
   pub readonly room: Frozen<Room>,
   pub readonly armadillo: Armadillo,
   pub readonly open_gates: List<Shape> = [],
+  // The cells whose items have been picked up.
+  emptied: List<Cell> = [],
+  tape_used: Size = 0,
   pub readonly move_count: Size = 0,
 }
   // No panel is ever inside clutter or a shut gate.
@@ -59,13 +69,57 @@ pub fn Game.after(self, move: Move) -> Game {
     dampness_follows(@room, result.armadillo.footprint(), @armadillo.damp, result.armadillo.damp)
   }
 
+  // A cube on open floor can always unfold, and does so from the face that it stopped on.
+  claim if move is :unfold and not @armadillo.is_flat {
+    if every spot in @armadillo.net() { @room.tile(spot.cell) is :floor } { succeeds }
+  }
+
+  claim if move is :unfold and succeeds { result.armadillo.footprint() == @armadillo.net() }
+
+  // Hinges only change when the player asks.
+  claim if move is not :move_hinge(_, _) and succeeds {
+    result.armadillo.hinges == @armadillo.hinges
+  }
+
   match move {
     :go(direction) => @landed(@armadillo.moved(direction))
     :unfold if @armadillo.is_flat => fail Refusal.is_flat
     :unfold => @landed(@armadillo.unfolded())
     :curl_on(panel) if @armadillo.is_flat => @landed(@armadillo.curled_on(panel))
     :curl_on(_) => fail Refusal.is_curled
+    :move_hinge(cut, taped) => @with_hinge_moved(cut, taped)
   }
+}
+
+// The tile as it is now, without any item that's been picked up.
+pub fn Game.tile(self, cell: Cell) -> Tile {
+  if @emptied.has(cell) { :floor } else { @room.tile(cell) }
+}
+
+pub fn Game.found(self, item: Item) -> Size {
+  @emptied.count(cell => @room.tile(cell) == :item(item))
+}
+
+pub fn Game.tape_left(self) -> Int { @found(:tape) - @tape_used }
+
+// Returns why no hinge at all can be moved now, or none if one might be.
+pub fn Game.hinge_work_refusal(self) -> Refusal? {
+  if @found(:scissors) == 0 { return :no_scissors }
+  if @tape_left() <= 0 { return :no_tape }
+
+  // The edges that the tape joins only meet in a cube.
+  if @armadillo.is_flat { return :is_flat }
+  none
+}
+
+fn Game.with_hinge_moved(self, cut: Pair, taped: Pair) -> Game {
+  if @hinge_work_refusal() is some(refusal) { fail refusal }
+  moved = @armadillo.hinges.moved(cut, taped) catch fault { fail Refusal.breaks_body(fault) }
+  for panel in [taped.low, taped.high] {
+    if @armadillo.damp.has(panel) { fail Refusal.tape_slips(panel) }
+  }
+
+  Game { ..@landed(Armadillo { ..@armadillo, hinges: moved }), tape_used: @tape_used + 1 }
 }
 
 // Only a cube fits through the way out.
@@ -88,7 +142,7 @@ fn Game.snag(self, body: Armadillo, footprint: [Spot], spot: Spot) -> Snag? {
     :gap if not is_held_up(@room, body.hinges, footprint, spot.panel()) => :would_droop
     :gap if body.damp.has(spot.panel()) => :too_soggy
     :puddle if spot.panel() == cube.painted => :paint_would_run
-    :floor | :button(_) | :gate(_) | :gap | :puddle | :sponge | :exit => none
+    :floor | :button(_) | :gate(_) | :gap | :puddle | :sponge | :item(_) | :exit => none
   }
 }
 
@@ -99,6 +153,11 @@ fn is_held_up(room: Room, hinges: Hinges, footprint: [Spot], panel: Panel) -> Bo
 
 // Puts the body down in its new position, if every panel can lie there.
 fn Game.landed(self, body: Armadillo) -> Game {
+  claim if succeeds {
+    result.armadillo == Armadillo { ..body, damp: result.armadillo.damp }
+      and dampness_follows(@room, body.footprint(), @armadillo.damp, result.armadillo.damp)
+  }
+
   footprint = body.footprint()
   for at, spot in footprint {
     invariant at == 0 or any firm in footprint { @room.tile(firm.cell) is not :gap }
@@ -112,6 +171,7 @@ fn Game.landed(self, body: Armadillo) -> Game {
     open_gates: Shape.all.filter(
       shape => @open_gates.has(shape) or presses_all(@room, body, shape)
     ),
+    emptied: @emptied + footprint.map(spot => spot.cell).filter(cell => @tile(cell) is :item(_)),
     move_count: @move_count + 1,
   }
 }

@@ -1,9 +1,13 @@
-import ./grid { Cell }
-
-// Reads moves that are written as N, E, S and W to go, U to unfold and a digit to curl up.
+// Reads moves that are written as N, E, S and W to go, U to unfold and a digit to curl up. A word
+// such as 12>13 cuts one hinge and tapes another.
 pub fn moves(script: Str) -> List<Move> {
-  script.words().list().flat_map(word => word.char_list().map(letter => move_for(letter)))
+  script.words().list().flat_map(word => {
+    (cut, some(taped)) = word.cut('>') else return word.char_list().map(letter => move_for(letter))
+    [Move.move_hinge(pair_for(cut), pair_for(taped))]
+  })
 }
+
+fn pair_for(digits: Str) -> Pair { hinges.pair(digits.to_int() else panic("not a pair")) }
 
 fn move_for(letter: Char) -> Move {
   match letter {
@@ -135,4 +139,35 @@ test "a damp panel can't hang over a gap, though it can hold up one that does" {
   expect on("... ::: ... .@. ...").play("UN").armadillo.damp.is_empty()
   expect on("... ::: .~. .@. ...").play("UN") fails :snagged(_, :too_soggy)
   expect on("::: .~. .@. ...").play("U").armadillo.damp == [:two]
+}
+
+test "any panel picks up an item, and only once" {
+  game = on(".t. ... x@t ...").play("U6")
+  expect game.found(:scissors) == 1 and game.tape_left() == 2
+  expect game.play("U6EW").tape_left() == 2 and game.tile(Cell { x: 0, y: 2 }) == :floor
+}
+
+test "moving a hinge uses up a strip of tape, and gives a new flat shape" {
+  game = on(".... .... x@t. ....").play("U6 12>13 U")
+  expect game.cell_of(:one) == Cell { x: 3, y: 2 }
+  expect game.tape_left() == 0 and game.found(:scissors) == 1
+}
+
+test "moving a hinge takes scissors, tape and a curled body" {
+  expect on("@t").play("E 12>13") fails :no_scissors
+  expect on("@x").play("E 12>13") fails :no_tape
+  expect on("@xt").play("EE 12>13 13>12") fails :no_tape
+  expect on("... ... x@t ...").play("U 12>13") fails :is_flat
+}
+
+test "a hinge change that would break the body is refused" {
+  expect on("@xt").play("EE 12>16") fails :breaks_body(:opposite_panels)
+  expect on("@xt").play("EE 12>23") fails :breaks_body(:falls_apart)
+}
+
+test "a damp panel won't take tape, and stays damp when another hinge moves" {
+  game = on("@~xt").play("EEE")
+  expect game.play("12>13") fails :tape_slips(:three)
+  expect game.play("36>23") fails :tape_slips(:three)
+  expect game.play("12>14").armadillo.damp == [:three]
 }

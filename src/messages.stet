@@ -1,12 +1,19 @@
 // What the game says to the player.
 import ./game { Game, Refusal, Snag }
-import ./room { Shape }
+import ./room { Item, Shape }
 
 pub fn explain(refusal: Refusal) -> Text {
   match refusal {
     :snagged(spot, snag) => explain_snag(spot.panel().number, snag)
     :is_flat => "Curl up first."
     :is_curled => "You're curled up already. Space unfolds."
+    :no_scissors => "You need to find scissors before you can move a hinge."
+    :no_tape => "You need a strip of tape to move a hinge."
+    :breaks_body(:not_hinged) => "There's no hinge there to cut."
+    :breaks_body(:already_hinged) => "Those panels are hinged already."
+    :breaks_body(:opposite_panels) => "Those panels are opposite, so you'd never fold into a cube."
+    :breaks_body(:falls_apart) => "That would leave you in two pieces."
+    :tape_slips(panel) => "Tape won't stick to panel {panel.number} while it's damp."
   }
 }
 
@@ -35,7 +42,16 @@ pub fn news(before: Game, after: Game) -> List<Text> {
     if not after.armadillo.damp.has(panel) { sentences.push("Panel {panel.number} is dry again.") }
   }
 
+  for item in Item.all {
+    if after.found(item) > before.found(item) { sentences.push(discovery(item)) }
+  }
+
   sentences
+}
+
+table discovery(item: Item) -> Str {
+  :scissors => "You found the scissors!"
+  :tape     => "You found a strip of tape, enough for one hinge."
 }
 
 pub fn victory(game: Game) -> Text {

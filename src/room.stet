@@ -7,6 +7,8 @@ pub type Clutter = books | reel | ruler
 // A gate opens when all the buttons of its shape are pressed at once.
 pub type Shape = round | square
 
+pub type Item = scissors | tape
+
 pub type Tile =
   | floor
   | clutter(Clutter)
@@ -15,6 +17,7 @@ pub type Tile =
   | gap
   | puddle
   | sponge
+  | item(Item)
   | exit
 
 pub type Room { rows: List<List<Tile>>, pub readonly start: Cell }
@@ -33,6 +36,8 @@ table tile_for(symbol: Char) -> Tile? {
   ':'        => :gap
   '~'        => :puddle
   '*'        => :sponge
+  'x'        => :item(:scissors)
+  't'        => :item(:tape)
   'E'        => :exit
   else       => none
 }

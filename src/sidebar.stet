@@ -19,13 +19,17 @@ pub fn show(game: Game) {
     ui.label(if body.is_flat { "Your shape:" } else { "Space unfolds to:" })
     ui.canvas(height: :fixed(5), (edit frame) => draw_net(edit frame, body))
     ui.separator()
-    if not body.damp.is_empty() {
-      ui.label("Damp: {body.damp.map(panel => "{panel.number}").join(" ")}")
-    }
-
+    belongings(game)
     ui.spacer()
     ui.label("Moves: {game.move_count}")
   })
+}
+
+fn belongings(game: Game) {
+  damp = game.armadillo.damp.map(panel => "{panel.number}")
+  if not damp.is_empty() { ui.label("Damp: {damp.join(" ")}") }
+  if game.found(:scissors) > 0 { ui.label(" 8<  Scissors") }
+  if game.tape_left() > 0 { ui.label("(o)_ Tape × {game.tape_left()}") }
 }
 
 fn curling_help(body: Armadillo) {

@@ -31,6 +31,7 @@ fn keys_through(place: Size) -> Text {
       :go(direction) => "{keys_for(direction).1}"
       :unfold => " "
       :curl_on(panel) => "{panel.number}"
+      :move_hinge(_, _) => panic("no walkthrough moves a hinge")
     })
     .join("")
 }
