@@ -1,8 +1,10 @@
 // What the player is doing, and what they can do next. This module knows nothing of the screen.
+import ./bench { Bench }
 import ./game { Game, Move, Refusal }
+import ./grid { Direction }
 import ./places { Place }
 
-pub type Screen = map | playing
+pub type Screen = map | playing | moving_hinge(Bench)
 
 pub type App {
   pub readonly screen: Screen = :map,
@@ -89,3 +91,21 @@ pub fn App.fold_or_unfold(edit self) {
   body = @game.armadillo
   @attempt(if body.is_flat { :curl_on(body.base.panel()) } else { :unfold })
 }
+
+pub fn App.open_bench(edit self) {
+  @refusal = @game.hinge_work_refusal()
+  if @refusal is none { @screen = :moving_hinge(Bench.new(@game.armadillo.hinges)) }
+}
+
+pub fn App.steer_bench(edit self, direction: Direction) {
+  if edit @screen is :moving_hinge(bench) { bench.steer(direction) }
+}
+
+// The bench stays open if the change is refused.
+pub fn App.confirm_bench(edit self) {
+  :moving_hinge(bench) = @screen else return
+  @attempt(bench.move())
+  if @refusal is none { @close_bench() }
+}
+
+pub fn App.close_bench(edit self) { (@screen, @refusal) = (:playing, none) }

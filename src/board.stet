@@ -1,5 +1,6 @@
 // Draws a place from above, with the armadillo in it.
 import extra/tui { Frame }
+import ./armadillo { Armadillo }
 import ./art { Rgb, Sprite, tile_columns, tile_rows }
 import ./game { Game }
 import ./grid { Cell }
@@ -26,7 +27,8 @@ fn Camera.draw(self, edit frame: Frame, cell: Cell, sprite: Sprite) {
   sprite.draw(edit frame, cell.x * tile_columns - @column, cell.y * tile_rows - @row)
 }
 
-pub fn draw(edit frame: Frame, game: Game, mat: Rgb) {
+// `body` is the game's armadillo, or a preview of it with other hinges.
+pub fn draw(edit frame: Frame, game: Game, body: Armadillo, mat: Rgb) {
   camera = Camera.following(game, frame)
   for y in 0..game.room.height() {
     for x in 0..game.room.width() {
@@ -34,9 +36,13 @@ pub fn draw(edit frame: Frame, game: Game, mat: Rgb) {
     }
   }
 
-  body = game.armadillo
   for spot in body.net() {
-    sprite = if body.is_flat { flat_panel(game, spot) } else { ghost(game, mat, spot) }
+    sprite = if body.is_flat {
+      art.panel_sprite(body, spot.panel(), game.tile(spot.cell))
+    } else {
+      ghost(game, body, mat, spot)
+    }
+
     camera.draw(edit frame, spot.cell, sprite)
   }
 
@@ -49,13 +55,9 @@ fn ground(game: Game, mat: Rgb, cell: Cell) -> Sprite {
   art.tile_sprite(game.tile(cell), cell, mat, game.open_gates)
 }
 
-fn flat_panel(game: Game, spot: Spot) -> Sprite {
-  art.panel_sprite(game.armadillo, spot.panel(), game.room.tile(spot.cell))
-}
-
 // Marks the tile where a panel would land if the cube unfolded, in red if it couldn't lie there.
-fn ghost(game: Game, mat: Rgb, spot: Spot) -> Sprite {
-  (body, panel) = (game.armadillo, spot.panel())
+fn ghost(game: Game, body: Armadillo, mat: Rgb, spot: Spot) -> Sprite {
+  panel = spot.panel()
   fits = not game.snagged_spots(body.unfolded()).has(spot)
   under = ground(game, mat, spot.cell)
   paper = art.mix(under.paper, if fits { art.panel_color(body, panel) } else { art.alarm }, 25)

@@ -91,6 +91,11 @@ pub fn Game.after(self, move: Move) -> Game {
   }
 }
 
+pub fn Game.refusal_of(self, move: Move) -> Refusal? {
+  _ = @after(move) catch refusal { return refusal }
+  none
+}
+
 // The tile as it is now, without any item that's been picked up.
 pub fn Game.tile(self, cell: Cell) -> Tile {
   if @emptied.has(cell) { :floor } else { @room.tile(cell) }

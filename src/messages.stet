@@ -46,6 +46,15 @@ pub fn news(before: Game, after: Game) -> List<Text> {
     if after.found(item) > before.found(item) { sentences.push(discovery(item)) }
   }
 
+  if after.hinge_work_refusal() is none
+      and before.hinge_work_refusal() is some(:no_scissors | :no_tape) {
+    sentences.push("Press h to move a hinge.")
+  }
+
+  if after.armadillo.hinges != before.armadillo.hinges {
+    sentences.push("Snip! You have a new hinge.")
+  }
+
   sentences
 }
 

@@ -93,4 +93,21 @@ pub const all: List<Place> = [
       ##############
       """,
   },
+  Place {
+    name: "The sewing drawer",
+    hint: "No cross can reach all three of these buttons. Find the scissors and some tape, then curl "
+      + "up and press h to move a hinge. If you waste the tape, u takes it back.",
+    floor_color: (66, 36, 56),
+    map: """
+      .....#..o.....
+      .x.o.#.......o
+      .....#..a.....
+      ..@.....a..a..
+      .....#........
+      =.====.......o
+      ...t.#====A===
+      .o...#o......o
+      .....#E...o...
+      """,
+  },
 ]

@@ -7,6 +7,7 @@ pub const walkthroughs: List<Text> = [
   "SEUE1 ENESSUS5 EU1EE",
   "ENESEEEEEESESSSSEESENWWWWWWWSWWNWWWW",
   "SEEEEEEEESUW4WNSEUE1NESU5",
+  "U WS5SEEWWNU NE3E 26>14 U3EU SS5SWSWWW",
 ]
 
 test "every place can be finished" {

@@ -25,6 +25,22 @@ pub fn show(game: Game) {
   })
 }
 
+// Compares the flat shape with the one that a hinge change would give, if it gives one.
+pub fn show_change(game: Game, changed: Armadillo?) {
+  ui.panel("Move a hinge", width: :fixed(columns), padding: (1, 0), () => {
+    ui.label("Now:")
+    ui.canvas(height: :fixed(5), (edit frame) => draw_net(edit frame, game.armadillo))
+    ui.separator()
+    ui.label(if changed is none { "After: not a cube" } else { "After:" })
+    ui.canvas(height: :fixed(5), (edit frame) => if changed is some(body) {
+      draw_net(edit frame, body)
+    })
+
+    ui.separator()
+    belongings(game)
+  })
+}
+
 fn belongings(game: Game) {
   damp = game.armadillo.damp.map(panel => "{panel.number}")
   if not damp.is_empty() { ui.label("Damp: {damp.join(" ")}") }

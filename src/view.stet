@@ -2,6 +2,9 @@
 import extra/term_ui as ui
 import extra/tui { Key, Style }
 import ./app { App }
+import ./armadillo { Armadillo }
+import ./bench { Bench }
+import ./bench_view
 import ./board
 import ./cube { Panel }
 import ./grid { Direction }
@@ -28,6 +31,7 @@ pub fn show(edit app: App) {
       match app.screen {
         :map => title.show(edit app, rows)
         :playing => play_screen(edit app)
+        :moving_hinge(bench) => bench_screen(edit app, bench)
       }
 
       if ui.is_pressed(:char('q'), help: "quit") { ui.quit() }
@@ -36,16 +40,42 @@ pub fn show(edit app: App) {
   })
 }
 
-fn play_screen(edit app: App) {
+// Lays out the room, with `body` in it, and what goes beside it and below it.
+fn room_layout(app: App, body: Armadillo, beside: fn(), below: fn()) {
   ui.with_size((columns, _) => ui.row(height: :fill, () => {
     ui.panel(app.place().name, width: :fill, () => {
-      ui.canvas((edit frame) => board.draw(edit frame, app.game, app.place().floor_color))
+      ui.canvas((edit frame) => board.draw(edit frame, app.game, body, app.place().floor_color))
     })
 
-    if columns >= 2 * sidebar.columns { sidebar.show(app.game) }
+    if columns >= 2 * sidebar.columns { beside() }
   }))
 
-  ui.column(height: :fixed(3), padding: (1, 0), () => message(app))
+  ui.column(height: :fixed(3), padding: (1, 0), below)
+}
+
+fn bench_screen(edit app: App, bench: Bench) {
+  changed = bench_view.preview(app.game, bench)
+  room_layout(
+    app,
+    changed else app.game.armadillo,
+    beside: () => sidebar.show_change(app.game, changed),
+    below: () => bench_view.show(app.game, bench),
+  )
+  for direction in Direction.all {
+    if is_steered(direction) { app.steer_bench(direction) }
+  }
+
+  if ui.is_pressed(:enter, help: "cut and tape") { app.confirm_bench() }
+  if ui.is_pressed(:escape, help: "cancel") or ui.is_pressed(:char('h')) { app.close_bench() }
+}
+
+fn play_screen(edit app: App) {
+  room_layout(
+    app,
+    app.game.armadillo,
+    beside: () => sidebar.show(app.game),
+    below: () => message(app),
+  )
   if not app.game.is_won() {
     movement_keys(edit app)
   } else if ui.is_pressed(:enter, help: "go on") {
@@ -81,6 +111,7 @@ fn movement_keys(edit app: App) {
   }
 
   if ui.is_pressed(:char(' '), help: "fold") { app.fold_or_unfold() }
+  if ui.is_pressed(:char('h'), help: "hinges") { app.open_bench() }
   for panel in Panel.all {
     if ui.is_pressed(:char(Char(u8('0' + panel.number)))) { app.attempt(:curl_on(panel)) }
   }

@@ -1,6 +1,7 @@
 // A Session runs the view with no terminal.
 import extra/tui { Frame }
 import ./game
+import ./hinges
 import ./places
 
 const up = "\x1b[A"
@@ -24,16 +25,35 @@ fn screen_after(keys: Str, place: Size = 0, size: (Int, Int) = (80, 24)) -> Text
   screen_from_title("{down.repeat(place)}\r{keys}", size)
 }
 
-// Returns the keys that play a place's walkthrough.
-fn keys_through(place: Size) -> Text {
-  game.moves(places.walkthroughs[place])
-    .map(move => match move {
+// Returns the keys that play these moves from the start of a place.
+fn keys_playing(place: Size, script: Str) -> Text {
+  var played = game.Game.start(places.all[place].room()), keys = ""
+  for move in game.moves(script) {
+    keys.add(match move {
       :go(direction) => "{keys_for(direction).1}"
       :unfold => " "
       :curl_on(panel) => "{panel.number}"
-      :move_hinge(_, _) => panic("no walkthrough moves a hinge")
+      :move_hinge(cut, taped) => {
+        bench = Bench.new(played.armadillo.hinges)
+        "h{keys_choosing(bench.cut, cut)}s{keys_choosing(bench.taped, taped)}\r"
+      }
     })
-    .join("")
+
+    played = played.after(move)
+  }
+
+  keys
+}
+
+fn keys_choosing(choice: bench.Choice, pair: hinges.Pair) -> Text {
+  "d".repeat(choice.pairs.find(pair) else panic("{pair} isn't offered"))
+}
+
+fn keys_through(place: Size) -> Text { keys_playing(place, places.walkthroughs[place]) }
+
+// Picks up the scissors and tape in the sewing drawer, and then types these keys.
+fn screen_with_tools(keys: Str, size: (Int, Int) = (80, 24)) -> Text {
+  screen_after(keys_playing(5, "WNN SSSSS EE") + keys, 5, size)
 }
 
 test "the screen shows the place, the cube and where it would unfold" {
@@ -112,4 +132,26 @@ test "every hint fits on the screen" {
 test "a damp panel is marked wherever it's drawn" {
   screen = screen_after("sddd", place: 4)
   expect screen.contains("Damp: 4") and screen.contains("~4~")
+}
+
+test "the bench only opens with scissors and tape" {
+  expect screen_after("h").contains("find scissors")
+  expect screen_with_tools("").contains("Press h to move a hinge")
+  expect screen_with_tools("h").contains("Enter cuts 1-2 and tapes 1-3")
+}
+
+test "the bench explains a refusal, and Enter then changes nothing" {
+  expect screen_with_tools("hsddd").contains("opposite")
+  expect screen_with_tools("hsa").contains("two pieces")
+  expect screen_with_tools("hsa\r") == screen_with_tools("hsa")
+  expect screen_with_tools("hsa\rh") == screen_with_tools("")
+}
+
+test "undo gives back the hinge and the tape" {
+  expect not screen_with_tools("h\r").contains("Tape ×")
+  expect screen_with_tools("h\ru") == screen_with_tools("")
+}
+
+test "the chosen pair stays in view on a narrow screen" {
+  expect screen_with_tools("hsa", size: (36, 16)).contains("[4-5]")
 }
