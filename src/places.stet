@@ -110,4 +110,38 @@ pub const all: List<Place> = [
       .....#E...o...
       """,
   },
+  Place {
+    name: "The high shelf",
+    hint: "This gap is two tiles wide, and no cross can span it. You need a line of four with no "
+      + "flaps left hanging, laid down in one go. Tape won't stick to a damp panel.",
+    floor_color: (84, 56, 40),
+    map: """
+      .x.o##t.o::...
+      ...====..::...
+      .@.~~~~..::...
+      ...====..::...
+      o..o#*...::o..
+      =====....:::::
+      :::::o..o::...
+      :::::::::::...
+      :::::::::::o.E
+      """,
+  },
+  Place {
+    name: "The open door",
+    hint: "The last two buttons are five tiles from end to end, in a slot two tiles wide. Only one "
+      + "shape will do: two rows of three, overlapping by one. It takes both strips of tape.",
+    floor_color: (26, 72, 58),
+    map: """
+      .x.o:..o#~~~t#
+      ....:...~~o~~#
+      .@..:.t.#~~~~#
+      ....:...####.#
+      o..o:..*#.~~.#
+      =====.=#======
+      a.....#...:..o
+      ....a.A...:..E
+      #######o..:o..
+      """,
+  },
 ]

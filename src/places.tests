@@ -8,6 +8,8 @@ pub const walkthroughs: List<Text> = [
   "ENESEEEEEESESSSSEESENWWWWWWWSWWNWWWW",
   "SEEEEEEEESUW4WNSEUE1NESU5",
   "U WS5SEEWWNU NE3E 26>14 U3EU SS5SWSWWW",
+  "US2 EEEEEENNWESSSSWWEEE 26>15 UN2 SU2 ESS",
+  "U3 SEUNN5 E 56>35 U5 EEWWU1 WSWSESEWWSSS 26>15 UWE4 EENEEU4",
 ]
 
 test "every place can be finished" {
