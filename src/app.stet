@@ -11,7 +11,9 @@ pub type App {
   // The position in `places.all` of the place that's being played, and of the map's cursor.
   place_index: Size = 0,
   pub selected: Size = 0,
+  // The places that have been finished, and those whose sequin was carried out.
   pub readonly finished: Set<Size> = Set(),
+  pub readonly sequins: Set<Size> = Set(),
   pub readonly game: Game,
   // The game as it was before each move that can be undone, oldest first.
   history: List<Frozen<Game>> = [],
@@ -72,7 +74,10 @@ pub fn App.restart(edit self) {
 fn App.advance_to(edit self, take next: Game) {
   @history.push(Frozen.of(replace(edit @game, next)))
   @refusal = none
-  if @game.is_won() { @finished.add(@place_index) }
+  if @game.is_won() {
+    @finished.add(@place_index)
+    if @game.found(:sequin) > 0 { @sequins.add(@place_index) }
+  }
 }
 
 pub fn App.undo(edit self) {

@@ -79,6 +79,7 @@ pub fn tile_sprite(tile: Tile, cell: Cell, mat: Rgb, open_gates: [Shape]) -> Spr
     :sponge => sprite("°∘°∘", "∘°∘°", (150, 120, 20), (245, 225, 80))
     :item(:scissors) => sprite("    ", " 8< ", white, mix(floor, (200, 70, 200), 45))
     :item(:tape) => sprite("    ", "(o)_", white, mix(floor, (200, 70, 200), 45))
+    :item(:sequin) => sprite(" ·  ", " ✦· ", (255, 225, 90), floor)
     :exit => sprite("╭──╮", "EXIT", (20, 70, 30), (150, 235, 150))
   }
 }

@@ -61,8 +61,10 @@ pub fn news(before: Game, after: Game) -> List<Text> {
 table discovery(item: Item) -> Str {
   :scissors => "You found the scissors!"
   :tape     => "You found a strip of tape, enough for one hinge."
+  :sequin   => "A sequin! Carry it to the exit to keep it."
 }
 
 pub fn victory(game: Game) -> Text {
-  "You're through in {game.move_count} moves! Press Enter to go on."
+  prize = if game.found(:sequin) > 0 { ", with the sequin" } else { "" }
+  "You're through in {game.move_count} moves{prize}! Press Enter to go on."
 }

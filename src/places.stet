@@ -19,7 +19,7 @@ pub const all: List<Place> = [
       .....#.#......
       .....#.##.....
       ..@....##.....
-      .....#..#.....
+      .....#.$#.....
       .....o=====A==
       o...oo##o....o
       =====###E...oo
@@ -31,7 +31,7 @@ pub const all: List<Place> = [
       + "the right way. Once you're flat you can shuffle, or press a panel's number to curl up on it.",
     floor_color: (48, 54, 64),
     map: """
-      ......#...#...
+      ......#...#..$
       .aaaa.A.o.B.o.
       ......#...#...
       ......##.####.
@@ -48,7 +48,7 @@ pub const all: List<Place> = [
       + "neck across, then press the number of the panel on the far side to curl up there.",
     floor_color: (84, 56, 40),
     map: """
-      ....o:...o:...
+      ....o:...o:..$
       .....:....:...
       .....:....:..o
       ..@..:....::::
@@ -65,7 +65,7 @@ pub const all: List<Place> = [
       + "to one side you can roll straight on safely. To turn them, roll around in a circle.",
     floor_color: (84, 56, 40),
     map: """
-      ....#####o~~~.
+      ....#####o~~~$
       .@..~~~~~~~o~#
       ....#####~~~~#
       o..o#####o~###
@@ -89,7 +89,7 @@ pub const all: List<Place> = [
       o..o##*o..o:..
       ==~===.....:::
       o~~~#..o...:::
-      .~o~#....o.:::
+      $~o~#....o.:::
       ##############
       """,
   },
@@ -99,7 +99,7 @@ pub const all: List<Place> = [
       + "up and press h to move a hinge. If you waste the tape, u takes it back.",
     floor_color: (66, 36, 56),
     map: """
-      .....#..o.....
+      .....#..o....$
       .x.o.#.......o
       .....#..a.....
       ..@.....a..a..
@@ -122,7 +122,7 @@ pub const all: List<Place> = [
       ...====..::...
       o..o#*...::o..
       =====....:::::
-      :::::o..o::...
+      :::::o..o::..$
       :::::::::::...
       :::::::::::o.E
       """,
@@ -137,7 +137,7 @@ pub const all: List<Place> = [
       ....:...~~o~~#
       .@..:.t.#~~~~#
       ....:...####.#
-      o..o:..*#.~~.#
+      o..o:..*#$~~.#
       =====.=#======
       a.....#...:..o
       ....a.A...:..E

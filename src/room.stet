@@ -7,7 +7,7 @@ pub type Clutter = books | reel | ruler
 // A gate opens when all the buttons of its shape are pressed at once.
 pub type Shape = round | square
 
-pub type Item = scissors | tape
+pub type Item = scissors | tape | sequin
 
 pub type Tile =
   | floor
@@ -38,6 +38,7 @@ table tile_for(symbol: Char) -> Tile? {
   '*'        => :sponge
   'x'        => :item(:scissors)
   't'        => :item(:tape)
+  '$'        => :item(:sequin)
   'E'        => :exit
   else       => none
 }

@@ -46,6 +46,7 @@ fn belongings(game: Game) {
   if not damp.is_empty() { ui.label("Damp: {damp.join(" ")}") }
   if game.found(:scissors) > 0 { ui.label(" 8<  Scissors") }
   if game.tape_left() > 0 { ui.label("(o)_ Tape × {game.tape_left()}") }
+  if game.found(:sequin) > 0 { ui.label(" ✦   Sequin") }
 }
 
 fn curling_help(body: Armadillo) {

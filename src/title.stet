@@ -64,8 +64,10 @@ pub fn show(edit app: App, rows: Size) {
 }
 
 fn greeting(app: App) -> Str {
-  if app.finished.size == places.all.size {
-    "You've been all through the craft room, and your paint is still perfect."
+  if app.sequins.size == places.all.size {
+    "You've found every sequin. No armadillo has ever sparkled so!"
+  } else if app.finished.size == places.all.size {
+    "You've been all through the craft room, but there are sequins still to find."
   } else {
     "Six panels, five hinges and one painted face, loose in a craft room."
   }
@@ -75,6 +77,7 @@ fn place_list(edit app: App) {
   count = places.all.size
   app.selected = ui.list("places", count, app.selected, height: :at_most(count), index => {
     mark = if app.finished.has(index) { "✓" } else { " " }
-    ui.label(" {mark} {places.all[index].name}")
+    sequin = if app.sequins.has(index) { "✦" } else { " " }
+    ui.label(" {mark} {sequin} {places.all[index].name}")
   })
 }

@@ -110,11 +110,11 @@ test "the whole game can be played from the keyboard" {
   var keys = "\r"
   for place in 0..places.all.size { keys.add("{keys_through(place)}\r") }
   ending = screen_from_title(keys)
-  expect ending.contains("all through the craft room") and ending.count("✓") == places.all.size
+  expect ending.contains("every sequin") and ending.count("✓") == places.all.size
 }
 
 test "the armadillo waits at the exit until Enter" {
-  expect screen_after("{keys_through(0)}d ").contains("You're through in 25 moves")
+  expect screen_after("{keys_through(0)}d ").contains("You're through in 29 moves, with the sequin")
   expect screen_after("{keys_through(0)}\r") == screen_after("", place: 1)
 }
 
@@ -154,4 +154,9 @@ test "undo gives back the hinge and the tape" {
 
 test "the chosen pair stays in view on a narrow screen" {
   expect screen_with_tools("hsa", size: (36, 16)).contains("[4-5]")
+}
+
+test "a place can be finished without its sequin" {
+  map = screen_after(keys_playing(0, "SEU1 ENNNNEESSEENU1 SU1 SWWW") + "m")
+  expect map.contains("✓   The cutting mat") and not map.contains("✦")
 }
