@@ -4,7 +4,7 @@ import ./game { Game, Move, Refusal }
 import ./grid { Direction }
 import ./places { Place }
 
-pub type Screen = map | playing | moving_hinge(Bench)
+pub type Screen = map | playing | help | moving_hinge(Bench)
 
 pub type App {
   pub readonly screen: Screen = :map,
@@ -110,7 +110,10 @@ pub fn App.steer_bench(edit self, direction: Direction) {
 pub fn App.confirm_bench(edit self) {
   :moving_hinge(bench) = @screen else return
   @attempt(bench.move())
-  if @refusal is none { @close_bench() }
+  if @refusal is none { @resume() }
 }
 
-pub fn App.close_bench(edit self) { (@screen, @refusal) = (:playing, none) }
+pub fn App.open_help(edit self) { @screen = :help }
+
+// Goes back to the game from the bench or the help.
+pub fn App.resume(edit self) { (@screen, @refusal) = (:playing, none) }

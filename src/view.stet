@@ -8,6 +8,7 @@ import ./bench_view
 import ./board
 import ./cube { Panel }
 import ./grid { Direction }
+import ./help
 import ./messages
 import ./sidebar
 import ./title
@@ -31,6 +32,7 @@ pub fn show(edit app: App) {
       match app.screen {
         :map => title.show(edit app, rows)
         :playing => play_screen(edit app)
+        :help => help_screen(edit app)
         :moving_hinge(bench) => bench_screen(edit app, bench)
       }
 
@@ -53,6 +55,11 @@ fn room_layout(app: App, body: Armadillo, beside: fn(), below: fn()) {
   ui.column(height: :fixed(3), padding: (1, 0), below)
 }
 
+fn help_screen(edit app: App) {
+  help.show(app.place().floor_color)
+  if ui.is_pressed(:escape, help: "back") or ui.is_pressed(:char('?')) { app.resume() }
+}
+
 fn bench_screen(edit app: App, bench: Bench) {
   changed = bench_view.preview(app.game, bench)
   room_layout(
@@ -66,7 +73,7 @@ fn bench_screen(edit app: App, bench: Bench) {
   }
 
   if ui.is_pressed(:enter, help: "cut and tape") { app.confirm_bench() }
-  if ui.is_pressed(:escape, help: "cancel") or ui.is_pressed(:char('h')) { app.close_bench() }
+  if ui.is_pressed(:escape, help: "cancel") or ui.is_pressed(:char('h')) { app.resume() }
 }
 
 fn play_screen(edit app: App) {
@@ -85,6 +92,7 @@ fn play_screen(edit app: App) {
   if ui.is_pressed(:char('u'), help: "undo") or ui.is_pressed(:backspace) { app.undo() }
   if ui.is_pressed(:char('r'), help: "restart") { app.restart() }
   if ui.is_pressed(:char('m'), help: "map") { app.open_map() }
+  if ui.is_pressed(:char('?'), help: "help") { app.open_help() }
 }
 
 fn message(app: App) {

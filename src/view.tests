@@ -160,3 +160,8 @@ test "a place can be finished without its sequin" {
   map = screen_after(keys_playing(0, "SEU1 ENNNNEESSEENU1 SU1 SWWW") + "m")
   expect map.contains("✓   The cutting mat") and not map.contains("✦")
 }
+
+test "the help fits on the screen, and closing it goes back to the game" {
+  expect screen_after("d?").contains("arrows or wasd") and screen_after("d?").contains("as a cube")
+  expect screen_after("d?d?") == screen_after("d")
+}
