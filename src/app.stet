@@ -19,6 +19,8 @@ pub type App {
   history: List<Frozen<Game>> = [],
   // Why the last key did nothing.
   pub readonly refusal: Refusal? = none,
+  // Unfolding is drawn a panel at a time. The rules and the keys don't wait for it.
+  pub readonly panels_to_open: Size = 0,
 }
 
 pub fn App.new() -> App { App { game: Game.start(places.all[0].room()) } }
@@ -64,6 +66,11 @@ pub fn App.attempt(edit self, move: Move) {
   }
 
   @advance_to(next)
+  @panels_to_open = if move is :unfold { 5 } else { 0 }
+}
+
+pub fn App.open_next_panel(edit self) {
+  if @panels_to_open > 0 { @panels_to_open -= 1 }
 }
 
 // Goes back to the start of this place. That can be undone too, in case the key was a slip.

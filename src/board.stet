@@ -28,7 +28,7 @@ fn Camera.draw(self, edit frame: Frame, cell: Cell, sprite: Sprite) {
 }
 
 // `body` is the game's armadillo, or a preview of it with other hinges.
-pub fn draw(edit frame: Frame, game: Game, body: Armadillo, mat: Rgb) {
+pub fn draw(edit frame: Frame, game: Game, body: Armadillo, mat: Rgb, panels_to_open: Size) {
   camera = Camera.following(game, frame)
   for y in 0..game.room.height() {
     for x in 0..game.room.width() {
@@ -36,8 +36,9 @@ pub fn draw(edit frame: Frame, game: Game, body: Armadillo, mat: Rgb) {
     }
   }
 
-  for spot in body.net() {
-    sprite = if body.is_flat {
+  spots = body.net()
+  for index, spot in spots {
+    sprite = if body.is_flat and index < spots.size - panels_to_open {
       art.panel_sprite(body, spot.panel(), game.tile(spot.cell))
     } else {
       ghost(game, body, mat, spot)
@@ -60,10 +61,11 @@ fn ghost(game: Game, body: Armadillo, mat: Rgb, spot: Spot) -> Sprite {
   panel = spot.panel()
   fits = not game.snagged_spots(body.unfolded()).has(spot)
   under = ground(game, mat, spot.cell)
-  paper = art.mix(under.paper, if fits { art.panel_color(body, panel) } else { art.alarm }, 25)
+  (tint, strength) = if fits { (art.panel_color(body, panel), 25) } else { (art.alarm, 45) }
+  paper = art.mix(under.paper, tint, strength)
   Sprite {
     top: if fits { "{art.panel_label(body, panel)} " } else { " {panel.number}× " },
-    bottom: under.bottom,
+    bottom: if game.tile(spot.cell) is :clutter(_) { "    " } else { under.bottom },
     ink: if art.is_light(paper) { art.pencil } else { art.mix(under.ink, art.white, 70) },
     paper,
   }

@@ -17,6 +17,8 @@ import ./title
 const full_columns = 80
 const full_rows = 24
 
+const time_per_panel = 40ms
+
 table keys_for(direction: Direction) -> (Key, Char) {
   :north => (:up, 'w')
   :east  => (:right, 'd')
@@ -26,6 +28,7 @@ table keys_for(direction: Direction) -> (Key, Char) {
 
 // This runs again after every key or timer, so it only changes the state inside a handler.
 pub fn show(edit app: App) {
+  if app.panels_to_open > 0 and ui.every("unfold", time_per_panel) { app.open_next_panel() }
   ui.with_size((columns, rows) => {
     margins = (max(columns - full_columns, 0) / 2, max(rows - full_rows, 0) / 2)
     ui.column(height: :fill, padding: margins, () => {
@@ -46,7 +49,9 @@ pub fn show(edit app: App) {
 fn room_layout(app: App, body: Armadillo, beside: fn(), below: fn()) {
   ui.with_size((columns, _) => ui.row(height: :fill, () => {
     ui.panel(app.place().name, width: :fill, () => {
-      ui.canvas((edit frame) => board.draw(edit frame, app.game, body, app.place().floor_color))
+      ui.canvas((edit frame) => {
+        board.draw(edit frame, app.game, body, app.place().floor_color, app.panels_to_open)
+      })
     })
 
     if columns >= 2 * sidebar.columns { beside() }

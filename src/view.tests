@@ -17,7 +17,13 @@ fn render(edit session: ui.Session, edit app: App) -> Frame {
 fn screen_from_title(keys: Str, size: (Int, Int) = (80, 24)) -> Text {
   var app = App.new(), session = ui.Session.new(size)
   session.send_keys(keys)
-  render(edit session, edit app).text()
+  var frame = render(edit session, edit app)
+  while app.panels_to_open > 0 {
+    session.advance(time_per_panel)
+    frame = render(edit session, edit app)
+  }
+
+  frame.text()
 }
 
 // The same, but the keys are typed after entering one of the places.
@@ -164,4 +170,14 @@ test "a place can be finished without its sequin" {
 test "the help fits on the screen, and closing it goes back to the game" {
   expect screen_after("d?").contains("arrows or wasd") and screen_after("d?").contains("as a cube")
   expect screen_after("d?d?") == screen_after("d")
+}
+
+test "the panels open one at a time" {
+  var app = App.new(), session = ui.Session.new((80, 24))
+  session.send_keys("\r ")
+  for opened in 1..=6 {
+    screen = render(edit session, edit app).text()
+    expect Panel.all.count(panel => screen.contains("╰{panel.number}─╯")) == opened
+    session.advance(time_per_panel)
+  }
 }
