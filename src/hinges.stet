@@ -1,5 +1,4 @@
 // Which panels are hinged together, and which changes to that are allowed.
-import arrays
 import ./cube { Panel, meet }
 
 // Two different panels, with the lower number first.
@@ -20,12 +19,12 @@ pub type Hinges { pub readonly pairs: [Pair; 5] }
 pub type Fault = not_hinged | already_hinged | opposite_panels | falls_apart
 
 // Every hinge lies along an edge of the cube, and the body is in one piece.
-pub spec fn folds_into_cube(pairs: [Pair; 5]) -> Bool {
+pub spec fn folds_into_cube(pairs: [Pair]) -> Bool {
   (every pair in pairs { pair.low.number + pair.high.number != 7 }) and is_connected(pairs)
 }
 
 // However the panels are sorted into groups, if no hinge joins two groups then there's just one.
-spec fn is_connected(pairs: [Pair; 5]) -> Bool {
+spec fn is_connected(pairs: [Pair]) -> Bool {
   every groups: [Int; 6] {
     if stay_within(pairs, groups) { is_one_group(groups) }
   }
@@ -58,7 +57,9 @@ fn is_one_piece(pairs: [Pair; 5]) -> Bool {
 
     kept = pieces[Int(pair.low)]
     merged = pieces[Int(pair.high)]
-    pieces = arrays.map(pieces, piece => if piece == merged { kept } else { piece })
+    for edit piece in pieces {
+      if piece == merged { piece = kept }
+    }
   }
 
   pieces.all(piece => piece == pieces[0])
@@ -100,11 +101,18 @@ pub fn Hinges.joins(self, a: Panel, b: Panel) -> Bool {
 
 // Returns the hinges after one is cut and another is taped on.
 pub fn Hinges.moved(self, cut: Pair, taped: Pair) -> Hinges {
-  spec wanted = arrays.map(@pairs, pair => if pair == cut { taped } else { pair })
-  claim succeeds == (@pairs.has(cut) and not @pairs.has(taped) and folds_into_cube(wanted))
-  claim if succeeds { result.pairs == wanted }
+  claim succeeds
+    == (@pairs.has(cut) and not @pairs.has(taped) and folds_into_cube(swapped(@pairs, cut, taped)))
+  claim if succeeds { result.pairs == swapped(@pairs, cut, taped) }
 
-  if not @pairs.has(cut) { fail Fault.not_hinged }
+  at = @pairs.find(cut) else fail Fault.not_hinged
   if @pairs.has(taped) { fail Fault.already_hinged }
-  Hinges.of(arrays.map(@pairs, pair => if pair == cut { taped } else { pair }))
+  var pairs = @pairs
+  pairs[at] = taped
+  Hinges.of(pairs)
+}
+
+spec fn swapped(pairs: [Pair], cut: Pair, taped: Pair) -> [Pair] {
+  at = pairs.find(cut) else return pairs
+  pairs[..at] + [taped] + pairs[at + 1..]
 }

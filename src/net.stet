@@ -2,7 +2,6 @@
 //
 // A panel lands where the cube would be if it rolled along the hinges to that panel. So each one
 // has a pose as well as a cell, which is how the cube will lie if it curls up on that panel.
-import arrays
 import ./cube { Panel, Pose }
 import ./grid { Cell, Direction }
 import ./hinges { Hinges, stay_within }
@@ -36,7 +35,14 @@ pub fn unfold(hinges: Hinges, base: Spot) -> List<Spot> {
   }
 
   // No hinge leads from a laid panel to any other, and the body is in one piece.
-  spec groups = arrays.map(Panel.all, panel => if is_laid(laid, panel) { 1 } else { 0 })
+  spec groups = [
+    Int(is_laid(laid, :one)),
+    Int(is_laid(laid, :two)),
+    Int(is_laid(laid, :three)),
+    Int(is_laid(laid, :four)),
+    Int(is_laid(laid, :five)),
+    Int(is_laid(laid, :six)),
+  ]
   prove stay_within(hinges.pairs, groups)
   laid
 }
