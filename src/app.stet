@@ -19,6 +19,7 @@ pub type App {
   history: List<Frozen<Game>> = [],
   // Why the last key did nothing.
   pub readonly refusal: Refusal? = none,
+  pub is_confirming_quit: Bool = false,
   // Unfolding is drawn a panel at a time. The rules and the keys don't wait for it.
   pub readonly panels_to_open: Size = 0,
 }
@@ -26,6 +27,8 @@ pub type App {
 pub fn App.new() -> App { App { game: Game.start(places.all[0].room()) } }
 
 pub fn App.place(self) -> read Place { places.all[@place_index] }
+
+pub fn App.has_progress(self) -> Bool { not @history.is_empty() or not @finished.is_empty() }
 
 pub fn App.open_map(edit self) { (@screen, @selected) = (:map, @place_index) }
 

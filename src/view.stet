@@ -16,6 +16,7 @@ import ./title
 // The game is centered on a larger screen, and scrolls on a smaller one.
 const full_columns = 80
 const full_rows = 24
+const min_columns_for_sidebar = 56
 
 const time_per_panel = 40ms
 
@@ -39,9 +40,27 @@ pub fn show(edit app: App) {
         :moving_hinge(bench) => bench_screen(edit app, bench)
       }
 
-      if ui.is_pressed(:char('q'), help: "quit") { ui.quit() }
+      if ui.is_pressed(:char('q'), help: "quit") {
+        if app.has_progress() { app.is_confirming_quit = true } else { ui.quit() }
+      }
+
       ui.key_help()
     })
+  })
+
+  if app.is_confirming_quit { quit_dialog(edit app) }
+}
+
+// The q key is next to w and a, so it's easy to hit by mistake.
+fn quit_dialog(edit app: App) {
+  ui.dialog("quit", "Leave the craft room?", () => {
+    ui.text("Your progress isn't saved.")
+    if ui.is_pressed(:char('y'), help: "quit") { ui.quit() }
+    if ui.is_pressed(:char('n'), help: "stay") or ui.is_pressed(:escape) {
+      app.is_confirming_quit = false
+    }
+
+    ui.key_help()
   })
 }
 
@@ -54,7 +73,7 @@ fn room_layout(app: App, body: Armadillo, beside: fn(), below: fn()) {
       })
     })
 
-    if columns >= 2 * sidebar.columns { beside() }
+    if columns >= min_columns_for_sidebar { beside() }
   }))
 
   ui.column(height: :fixed(3), padding: (1, 0), below)

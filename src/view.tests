@@ -181,3 +181,8 @@ test "the panels open one at a time" {
     session.advance(time_per_panel)
   }
 }
+
+test "q asks first if there's progress to lose" {
+  expect screen_after("dq").contains("Leave the craft room?")
+  expect screen_after("dqdn") == screen_after("d")
+}
