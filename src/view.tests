@@ -186,3 +186,16 @@ test "q asks first if there's progress to lose" {
   expect screen_after("dq").contains("Leave the craft room?")
   expect screen_after("dqdn") == screen_after("d")
 }
+
+test "no keys crash any screen, at any size" (choices: List<u8>, columns: u8, rows: u8) {
+  var app = App.new(), session = ui.Session.new((80, 24))
+  session.send_keys("{down.repeat(5)}\r{keys_playing(5, "WNN SSSSS EE")}")
+  _ = render(edit session, edit app)
+  session.resize((Int(columns), Int(rows)))
+  for choice in choices.first_items(60) {
+    events = session.active_events()
+    session.send_event(events[choice % events.size])
+    _ = render(edit session, edit app)
+    if session.has_quit() { return }
+  }
+}
