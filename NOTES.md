@@ -16,3 +16,14 @@ The spec is a short brief. These are the readings that the owner is most likely 
 5. My painted face never touches a puddle.
 6. A refused move costs me nothing, and any other move can be undone.
 7. Every place can be finished.
+
+## Other rules
+- Every place starts afresh: curled up, dry, hinged as a cross, with the painted face on top and no tools.
+- The exit only takes a cube. Lying flat across it does nothing.
+- Any panel that touches an item picks it up. Scissors last for the whole place.
+- A gate has to be open before a panel moves into it, so one move can't both open it and enter it.
+- A damp panel can be cut loose, and can hold up a dry one that's over a gap.
+- Wasting tape can leave a place with no way out. The game doesn't say so, but undo and restart always work, and a restart can itself be undone.
+- Looking at the map keeps the game in progress. Entering another place drops it, with its undo history.
+- A finished place and its sequin stay ticked on the map until the program ends, even if the last move is undone.
+- Quitting asks first once there's progress to lose. Ctrl-C doesn't ask, and exits with 130.

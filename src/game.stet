@@ -76,6 +76,8 @@ pub fn Game.after(self, move: Move) -> Game {
 
   claim if move is :unfold and succeeds { result.armadillo.footprint() == @armadillo.net() }
 
+  claim if succeeds { result.room == @room }
+
   // Hinges only change when the player asks.
   claim if move is not :move_hinge(_, _) and succeeds {
     result.armadillo.hinges == @armadillo.hinges
