@@ -23,6 +23,7 @@ pub fn unfold(hinges: Hinges, base: Spot) -> List<Spot> {
 
   var laid: List<Spot> = [base], done = 0
   while done < laid.size {
+    // The first `done` panels have had all their hinges opened, and none is laid twice.
     invariant 0 <= done <= laid.size and laid.size > 0 and laid[0] == base and has_no_repeats(laid)
     invariant every i in 0..done {
       every panel: Panel {
