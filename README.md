@@ -20,7 +20,7 @@ It's best on a color terminal of at least 80 by 24. On a smaller one the room sc
 | `u` or Backspace, `r` | Undo, restart this place |
 | `m`, `?`, `q` | Map, help, quit |
 
-The panels are numbered like a die, and panel 1 is the painted face. While you're a cube, the numbers on the floor show where each panel would land, with a red × on any that can't.
+The panels are numbered like a die, and panel 1 is the painted face. While you're a cube, the numbers on the floor show where each panel would land, with a red × on any that can't. If that tile is outside the room or scrolled out of sight, the room's border turns red and carries the ×.
 
 - A panel can hang over a gap if it's dry and hinged to a panel on firm ground.
 - A puddle makes the panel that touches it damp, and a sponge dries it.

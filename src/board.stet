@@ -2,6 +2,7 @@
 import extra/tui { Frame }
 import ./armadillo { Armadillo }
 import ./art { Rgb, Sprite, tile_columns, tile_rows }
+import ./cube { Panel }
 import ./game { Game }
 import ./grid { Cell }
 import ./net { Spot }
@@ -9,11 +10,11 @@ import ./net { Spot }
 // How far the room is scrolled, on a screen that's too small for all of it.
 data Camera { column: Int, row: Int }
 
-fn Camera.following(game: Game, frame: Frame) -> Camera {
+fn Camera.following(game: Game, columns: Int, rows: Int) -> Camera {
   cell = game.armadillo.base.cell
   Camera {
-    column: scroll(cell.x, game.room.width(), tile_columns, frame.columns),
-    row: scroll(cell.y, game.room.height(), tile_rows, frame.rows),
+    column: scroll(cell.x, game.room.width(), tile_columns, columns),
+    row: scroll(cell.y, game.room.height(), tile_rows, rows),
   }
 }
 
@@ -23,13 +24,30 @@ fn scroll(tile: Int, tile_count: Int, tile_size: Int, visible: Int) -> Int {
   centered.clamp(0, max(tile_count * tile_size - visible, 0))
 }
 
+// The column and row of the frame at which a tile begins.
+fn Camera.corner_of(self, cell: Cell) -> (Int, Int) {
+  (cell.x * tile_columns - @column, cell.y * tile_rows - @row)
+}
+
 fn Camera.draw(self, edit frame: Frame, cell: Cell, sprite: Sprite) {
-  sprite.draw(edit frame, cell.x * tile_columns - @column, cell.y * tile_rows - @row)
+  (column, row) = @corner_of(cell)
+  sprite.draw(edit frame, column, row)
+}
+
+// The panels that couldn't land, and whose marks don't fit in a frame of this size, because they're
+// outside the room or scrolled out of sight.
+pub fn snagged_out_of_sight(game: Game, body: Armadillo, columns: Int, rows: Int) -> List<Panel> {
+  camera = Camera.following(game, columns, rows)
+  game.snagged_spots(body.unfolded()).filter_map(spot => {
+    (column, row) = camera.corner_of(spot.cell)
+    is_in_sight = 0 <= column <= columns - tile_columns and 0 <= row <= rows - tile_rows
+    if is_in_sight { none } else { spot.panel() }
+  })
 }
 
 // `body` is the game's armadillo, or a preview of it with other hinges.
 pub fn draw(edit frame: Frame, game: Game, body: Armadillo, mat: Rgb, panels_to_open: Size) {
-  camera = Camera.following(game, frame)
+  camera = Camera.following(game, frame.columns, frame.rows)
   for y in 0..game.room.height() {
     for x in 0..game.room.width() {
       camera.draw(edit frame, Cell { x, y }, ground(game, mat, Cell { x, y }))

@@ -3,6 +3,7 @@ import extra/term_ui as ui
 import extra/tui { Key, Style }
 import ./app { App }
 import ./armadillo { Armadillo }
+import ./art
 import ./bench { Bench }
 import ./bench_view
 import ./board
@@ -67,16 +68,35 @@ fn quit_dialog(edit app: App) {
 // Lays out the room, with `body` in it, and what goes beside it and below it.
 fn room_layout(app: App, body: Armadillo, beside: fn(), below: fn()) {
   ui.with_size((columns, _) => ui.row(height: :fill, () => {
-    ui.panel(app.place().name, width: :fill, () => {
-      ui.canvas((edit frame) => {
-        board.draw(edit frame, app.game, body, app.place().floor_color, app.panels_to_open)
-      })
-    })
-
+    ui.with_size((width, height) => room_panel(app, body, width, height))
     if columns >= min_columns_for_sidebar { beside() }
   }))
 
   ui.column(height: :fixed(3), padding: (1, 0), below)
+}
+
+// A panel that can't land gets its red × on the border, if its own tile is out of sight.
+fn room_panel(app: App, body: Armadillo, columns: Size, rows: Size) {
+  unseen = board.snagged_out_of_sight(app.game, body, columns - 2, rows - 2)
+  border_style = if unseen.is_empty() { Style {} } else { art.ink_only(art.alarm) }
+  ui.panel(
+    room_title(app.place().name, unseen, columns),
+    height: :fill,
+    border_style: border_style,
+    () => {
+      ui.canvas((edit frame) => {
+        board.draw(edit frame, app.game, body, app.place().floor_color, app.panels_to_open)
+      })
+    },
+  )
+}
+
+// The marks matter more than the name, if there's no room for both between the border's corners.
+fn room_title(name: Str, unseen: [Panel], columns: Size) -> Text {
+  if unseen.is_empty() { return name }
+  marks = "{unseen.map(panel => "{panel.number}×").join(" ")} past the edge"
+  both = "{name} ─ {marks}"
+  if both.char_count() <= columns - 4 { both } else { marks }
 }
 
 fn help_screen(edit app: App) {

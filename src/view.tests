@@ -84,6 +84,16 @@ test "a panel that wouldn't fit is marked, and a refusal names it until the next
   expect not screen_after("ddd a").contains("no room")
 }
 
+test "a panel that would land outside the room is marked on the border" {
+  expect screen_after("aa").contains("The cutting mat ─ 3× past the edge")
+  expect screen_after("aa ").contains("There's no room for panel 3")
+  expect not screen_after("aadd").contains("×")
+}
+
+test "a narrow screen has room for the marks on the border" {
+  expect screen_after("aa", size: (24, 16)).contains("╭ 3× past the edge")
+}
+
 test "a small screen scrolls to keep the cube in view" {
   expect screen_after("ddddwwwwddssddddsss", size: (44, 14)).contains("╔")
 }
