@@ -3,6 +3,9 @@ import random
 import ./model { Model, random_move, yard }
 import ./room { Room }
 
+// An app in the middle of this game, for tests of the screen.
+pub fn playing(take game: Game) -> App { App { game, screen: :playing } }
+
 fn expect_same(played: Game, model: Model) {
   body = played.armadillo
   expect Map.of(body.footprint(), spot => (spot.panel().number, (spot.cell.x, spot.cell.y)))

@@ -12,7 +12,7 @@ pub type Rgb = (u8, u8, u8)
 
 pub const cardboard: Rgb = (222, 178, 120)
 pub const paint: Rgb = (250, 140, 175)
-const wet_cardboard: Rgb = (135, 165, 190)
+pub const wet_cardboard: Rgb = (135, 165, 190)
 pub const pencil: Rgb = (70, 40, 20)
 pub const alarm: Rgb = (225, 60, 50)
 pub const white: Rgb = (255, 255, 255)

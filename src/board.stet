@@ -79,7 +79,7 @@ fn ghost(game: Game, body: Armadillo, mat: Rgb, spot: Spot) -> Sprite {
   panel = spot.panel()
   fits = not game.snagged_spots(body.unfolded()).has(spot)
   under = ground(game, mat, spot.cell)
-  (tint, strength) = if fits { (art.panel_color(body, panel), 25) } else { (art.alarm, 45) }
+  (tint, strength) = if fits { (art.panel_color(body, panel), 25) } else { (art.alarm, 65) }
   paper = art.mix(under.paper, tint, strength)
   Sprite {
     top: if fits { "{art.panel_label(body, panel)} " } else { " {panel.number}× " },

@@ -1,0 +1,110 @@
+// Reads the room back from the screen, at many positions, and compares it with the model.
+import ./art
+import ./model { Die, Model, Vector }
+import ./screens { Shot, color_of, label_of, many_positions }
+
+// At 80 by 24 a whole place fits inside the border, without scrolling.
+fn is_on_screen(die: Die) -> Bool { 0 <= die.x < 14 and 0 <= die.y < 9 }
+
+fn top_of(shot: Shot, die: Die) -> Text { shot.text_at(1 + 4 * die.x, 1 + 2 * die.y, 4) }
+
+fn bottom_of(shot: Shot, die: Die) -> Text { shot.text_at(1 + 4 * die.x, 2 + 2 * die.y, 4) }
+
+fn background_of(shot: Shot, die: Die) -> Rgb? { shot.background_at(2 + 4 * die.x, 1 + 2 * die.y) }
+
+fn is_red(color: Rgb?) -> Bool {
+  color is some((red, green, blue)) and red > Int(green) + 40 and red > Int(blue) + 40
+}
+
+fn blocked_if_unfolded(body: Model) -> List<Int> { Model { ..body, is_flat: true }.blocked() }
+
+test "each panel is shown where it would land, with a red × if it couldn't" {
+  var obstacles = Set<u8>()
+  for position in many_positions().filter(position => not position.model.is_flat) {
+    body = position.model
+    shot = position.shot()
+    for number, die in body.laid_out() {
+      if die == body.die or not is_on_screen(die) { continue }
+      if blocked_if_unfolded(body).has(number) {
+        expect top_of(shot, die) == " {number}× " and is_red(background_of(shot, die))
+        obstacles.add(body.symbol_under(die))
+      } else {
+        expect top_of(shot, die) == "{label_of(body, number)} "
+      }
+    }
+  }
+
+  // The positions would show little if they never met some kind of obstacle.
+  expect obstacles == Set.of("#o=AB:~".bytes)
+}
+
+test "on any screen, a × shows for just the blocked panels, and exactly when Space is refused" {
+  size = each((80, 24), (60, 19), (44, 14), (24, 16), (120, 40))
+  for position in many_positions().filter(position => not position.model.is_flat) {
+    screen = position.shot(size: size).text
+    marked = [1, 2, 3, 4, 5, 6].filter(number => screen.contains("{number}×"))
+    expect marked == blocked_if_unfolded(position.model).sorted()
+    expect marked.is_empty() == (position.game.refusal_of(:unfold) is none)
+  }
+}
+
+test "the border is red just when it carries a ×" {
+  for position in many_positions() {
+    shot = position.shot()
+    is_outside = position.model.laid_out().any((_, die) => not is_on_screen(die))
+    expect shot.text_at(0, 0, 58).contains("×") == is_outside
+    expect (shot.style_at(0, 0) == art.ink_only(art.alarm)) == is_outside
+  }
+}
+
+table cube_with_paint_facing(way: Vector) -> Str {
+  (0, -1, 0) => "╔••╗ ╚══╝"
+  (1, 0, 0)  => "╔══• ╚══•"
+  (0, 1, 0)  => "╔══╗ ╚••╝"
+  (-1, 0, 0) => "•══╗ •══╝"
+  (0, 0, 1)  => "╔••╗ ╚╰╯╝"
+  else       => "╔══╗ ╚══╝"
+}
+
+test "the cube has its eyes on its painted side, and the color of its top panel" {
+  var ways = Set<Vector>(), colors = Set<Rgb>()
+  for position in many_positions().filter(position => not position.model.is_flat) {
+    die = position.model.die
+    shot = position.shot()
+    color = color_of(position.model, die.number_facing((0, 0, 1)))
+    expect "{top_of(shot, die)} {bottom_of(shot, die)}" == cube_with_paint_facing(die.facing[0])
+    expect background_of(shot, die) == color
+    ways.add(die.facing[0])
+    colors.add(color)
+  }
+
+  expect ways.size == 6 and colors.size == 3
+}
+
+table mark_over(symbol: u8) -> Str {
+  'a' or 'b' => "●"
+  ':'        => "░"
+  '~'        => "~"
+  '*'        => "°"
+  'E'        => "E"
+  else       => "─"
+}
+
+test "each flat panel is drawn where it lies, with its paint or drips and what's under it" {
+  var marks = Set<Text>()
+  for position in many_positions().filter(position => position.model.is_flat) {
+    body = position.model
+    shot = position.shot()
+    for number, die in body.on_floor() {
+      top = if number == 1 { "╭••╮" } else if body.damp.has(number) { "╭~~╮" } else { "╭──╮" }
+      mark = mark_over(body.symbol_under(die))
+      expect top_of(shot, die) == top and bottom_of(shot, die) == "╰{number}{mark}╯"
+
+      // A panel over a gap is in shadow.
+      expect (background_of(shot, die) == color_of(body, number)) == (mark != "░")
+      marks.add(mark)
+    }
+  }
+
+  expect marks.size == 6
+}

@@ -1,0 +1,91 @@
+// Helpers for tests that read the screen back, and compare what it says with the model.
+import random
+import extra/term_ui as ui
+import extra/tui { Frame, Style }
+import ./app
+import ./art { Rgb }
+import ./game { Game, Move }
+import ./model { Model, random_move }
+import ./places
+import ./room { Room }
+import ./view
+
+// One moment of a game, as the real rules and the model each have it.
+pub data Position { game: Game, model: Model }
+
+fn Position.start(map: Str) -> Position {
+  Position { game: Game.start(Room.parse(map)), model: Model.start(map) }
+}
+
+fn Position.after(self, move: Move) -> Position? {
+  next = try @model.after(move)
+  Position { game: @game.after(move) catch e { panic("{move.name} is refused: {e}") }, model: next }
+}
+
+// Returns each position along every walkthrough, and along some random games in the model's yard.
+pub fn many_positions() -> List<Position> {
+  var positions = List<Position>(), rng = random.new(1)
+  for index, place in places.all {
+    var position = Position.start(place.map)
+    for move in game.moves(places.walkthroughs[index]) {
+      positions.push(position)
+      position = position.after(move) else panic("a walkthrough is refused")
+    }
+  }
+
+  for _ in 0..10 {
+    var position = Position.start(model.yard)
+    for _ in 0..100 {
+      position = position.after(random_move(edit rng)) else continue
+      positions.push(position)
+    }
+  }
+
+  positions
+}
+
+// Every character on the screen, with its style.
+pub type Shot { pub readonly text: Text, rows: List<List<(Char, Style)>> }
+
+// Returns the screen after these keys are typed at this position.
+pub fn Position.shot(self, keys: Str = "", size: (Int, Int) = (80, 24)) -> Shot {
+  var playing = app.playing(@game), session = ui.Session.new(size)
+  session.send_keys(keys)
+  Shot.of(view.render(edit session, edit playing))
+}
+
+fn Shot.of(frame: Frame) -> Shot {
+  rows = frame.runs().map(row => row.flat_map(run => run.text.char_list().map(c => (c, run.style))))
+  Shot { text: frame.text(), rows }
+}
+
+pub fn Shot.text_at(self, column: Int, row: Int, width: Int) -> Text {
+  var text = ""
+  for (symbol, _) in @rows[row][column..column + width] { text.push_char(symbol) }
+  text
+}
+
+pub fn Shot.style_at(self, column: Int, row: Int) -> Style { @rows[row][column].1 }
+
+pub fn Shot.background_at(self, column: Int, row: Int) -> Rgb? {
+  if @style_at(column, row).background is :rgb(red, green, blue) {
+    (red, green, blue)
+  } else {
+    none
+  }
+}
+
+// How a panel should be named wherever it's drawn, with its eyes or its drips.
+pub fn label_of(body: Model, number: Int) -> Text {
+  if number == 1 { "•1•" } else if body.damp.has(number) { "~{number}~" } else { " {number} " }
+}
+
+pub fn color_of(body: Model, number: Int) -> Rgb {
+  if number == 1 {
+    art.paint
+  } else if body.damp.has(number) {
+    art.wet_cardboard
+  } else {
+    art.cardboard
+  }
+}
