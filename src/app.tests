@@ -15,6 +15,7 @@ fn expect_same(played: Game, model: Model) {
   expect played.open_gates.has(:round) == model.open_gates.has('A')
   expect played.open_gates.has(:square) == model.open_gates.has('B')
   expect played.is_won() == model.is_won() and (played.found(:sequin) > 0) == model.has_sequin
+  expect played.move_count == model.move_count
 }
 
 fn attempt_in_both(edit app: App, edit model: Model, move: Move) {

@@ -34,7 +34,7 @@ pub fn Die.number_facing(self, way: Vector) -> Int {
   (@facing.find(way) else panic("no panel")) + 1
 }
 
-fn Die.tipped(self, dx: Int, dy: Int) -> Die {
+pub fn Die.tipped(self, dx: Int, dy: Int) -> Die {
   Die { x: @x + dx, y: @y + dy, facing: @facing.map(v => tipped(v, dx, dy)) }
 }
 
@@ -48,6 +48,7 @@ pub data Model {
   tape: Int = 0,
   has_scissors: Bool = false,
   has_sequin: Bool = false,
+  move_count: Int = 0,
   // The symbols of the gates that are open.
   open_gates: Set<u8> = Set(),
 }
@@ -106,6 +107,7 @@ pub fn Model.after(self, move: Move) -> Model? {
     else => return none
   }
 
+  next.move_count += 1
   next.settled()
 }
 

@@ -1,0 +1,89 @@
+// Reads the sidebar back from the screen, at many positions, and compares it with the model.
+import ./model { Model, down }
+import ./screens { Shot, color_of, label_of, many_positions }
+
+// Where the text inside the sidebar's border is, at 80 by 24.
+const left = 60
+const width = 18
+
+fn line_of(shot: Shot, row: Int) -> Text { shot.text_at(left, row, width).trim() }
+
+fn lines_of(shot: Shot) -> List<Text> { List.filled_by(19, row => line_of(shot, row)) }
+
+fn expect_chip(shot: Shot, column: Int, row: Int, body: Model, number: Int) {
+  expect shot.text_at(column, row, 3) == label_of(body, number)
+  expect shot.background_at(column + 1, row) == color_of(body, number)
+}
+
+// Expects the five rows below a heading to show this body's flat shape, and nothing else.
+pub fn expect_shape(shot: Shot, heading: Str, body: Model) {
+  top = 1 + (lines_of(shot).find(heading) else panic("the sidebar has no {heading}"))
+  var drawn = Map<Int, (Int, Int)>()
+  for row in top..top + 5 {
+    for column in left..left + width {
+      number = shot.text_at(column, row, 1).to_int() else continue
+      expect not drawn.has(number)
+      drawn[number] = (column - 1, row)
+    }
+  }
+
+  expect drawn.size == 6
+  (base_column, base_row) = drawn.get(body.die.number_facing(down)) else panic("no bottom panel")
+  for number, die in body.laid_out() {
+    expect_chip(
+      shot,
+      base_column + 3 * (die.x - body.die.x),
+      base_row + die.y - body.die.y,
+      body,
+      number,
+    )
+  }
+}
+
+test "the sidebar shows the bottom panel, and on each side the one that a roll there lands on" {
+  for position in many_positions().filter(position => not position.model.is_flat) {
+    body = position.model
+    shot = position.shot()
+    expect line_of(shot, 1) == "A roll lands on:"
+    expect shot.text_at(left + 7, 3, 3) == "({body.die.number_facing(down)})"
+    for (dx, dy) in [(0, -1), (1, 0), (0, 1), (-1, 0)] {
+      expect_chip(
+        shot,
+        left + 7 + 3 * dx,
+        3 + dy,
+        body,
+        body.die.tipped(dx, dy).number_facing(down),
+      )
+    }
+  }
+}
+
+test "the sidebar shows the flat shape, turned as it lies or would lie on the floor" {
+  for position in many_positions() {
+    heading = if position.model.is_flat { "Your shape:" } else { "Space unfolds to:" }
+    expect_shape(position.shot(), heading, position.model)
+  }
+}
+
+test "Space curls up on the panel that the sidebar names" {
+  for position in many_positions().filter(position => position.model.is_flat) {
+    number = position.model.die.number_facing(down)
+    expect line_of(position.shot(), 2).starts_with("on panel {number}.")
+    expect position.shot(" ").text == position.shot("{number}").text
+  }
+}
+
+test "the sidebar lists the damp panels, the tools and the sequin, and counts the moves" {
+  for position in many_positions() {
+    body = position.model
+    var expected = List<Text>()
+    damp = body.damp.keys().sorted().map(number => "{number}")
+    if not damp.is_empty() { expected.push("Damp: {damp.join(" ")}") }
+    if body.has_scissors { expected.push("8<  Scissors") }
+    if body.tape > 0 { expected.push("(o)_ Tape × {body.tape}") }
+    if body.has_sequin { expected.push("✦   Sequin") }
+    expected.push("Moves: {body.move_count}")
+
+    expect lines_of(position.shot())[13..].filter(line => not line.is_empty()) == expected
+  }
+}
