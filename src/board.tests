@@ -18,18 +18,31 @@ fn is_red(color: Rgb?) -> Bool {
 
 fn blocked_if_unfolded(body: Model) -> List<Int> { Model { ..body, is_flat: true }.blocked() }
 
+pub fn expect_landing_marks(shot: Shot, body: Model) {
+  for number, die in body.laid_out() {
+    if die == body.die or not is_on_screen(die) { continue }
+    if blocked_if_unfolded(body).has(number) {
+      expect top_of(shot, die) == " {number}× " and is_red(background_of(shot, die))
+    } else {
+      expect top_of(shot, die) == "{label_of(body, number)} "
+    }
+  }
+
+  expect marked_panels(shot) == blocked_if_unfolded(body).sorted()
+}
+
+fn marked_panels(shot: Shot) -> List<Int> {
+  [1, 2, 3, 4, 5, 6].filter(number => shot.text.contains("{number}×"))
+}
+
 test "each panel is shown where it would land, with a red × if it couldn't" {
   var obstacles = Set<u8>()
   for position in many_positions().filter(position => not position.model.is_flat) {
     body = position.model
-    shot = position.shot()
+    expect_landing_marks(position.shot(), body)
     for number, die in body.laid_out() {
-      if die == body.die or not is_on_screen(die) { continue }
-      if blocked_if_unfolded(body).has(number) {
-        expect top_of(shot, die) == " {number}× " and is_red(background_of(shot, die))
+      if is_on_screen(die) and blocked_if_unfolded(body).has(number) {
         obstacles.add(body.symbol_under(die))
-      } else {
-        expect top_of(shot, die) == "{label_of(body, number)} "
       }
     }
   }
@@ -41,8 +54,7 @@ test "each panel is shown where it would land, with a red × if it couldn't" {
 test "on any screen, a × shows for just the blocked panels, and exactly when Space is refused" {
   size = each((80, 24), (60, 19), (44, 14), (24, 16), (120, 40))
   for position in many_positions().filter(position => not position.model.is_flat) {
-    screen = position.shot(size: size).text
-    marked = [1, 2, 3, 4, 5, 6].filter(number => screen.contains("{number}×"))
+    marked = marked_panels(position.shot(size: size))
     expect marked == blocked_if_unfolded(position.model).sorted()
     expect marked.is_empty() == (position.game.refusal_of(:unfold) is none)
   }

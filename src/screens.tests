@@ -65,6 +65,8 @@ pub fn Shot.text_at(self, column: Int, row: Int, width: Int) -> Text {
   text
 }
 
+pub fn Shot.line(self, row: Int) -> Text { @text_at(0, row, @rows[row].size) }
+
 pub fn Shot.style_at(self, column: Int, row: Int) -> Style { @rows[row][column].1 }
 
 pub fn Shot.background_at(self, column: Int, row: Int) -> Rgb? {

@@ -1,0 +1,83 @@
+// Tries every choice on the bench, and compares what the screen promises with the model.
+import ./board
+import ./game { Move }
+import ./hinges
+import ./model { Model }
+import ./screens { Position, Shot, many_positions }
+import ./sidebar
+
+const cut_row = 20
+const tape_row = 21
+const verdict_row = 22
+
+// Returns the first position at which the bench opens, for each hinging and number of damp panels.
+fn positions_with_tools() -> List<Position> {
+  var seen = Set<(List<(Int, Int)>, Int)>(), positions = List<Position>()
+  for position in many_positions() {
+    body = position.model
+    kind = (body.hinges, body.damp.size)
+    if body.has_scissors and body.tape > 0 and not body.is_flat and not seen.has(kind) {
+      seen.add(kind)
+      positions.push(position)
+    }
+  }
+
+  positions
+}
+
+// Returns the pair that's in brackets on a row, and its style.
+fn chosen_on(shot: Shot, row: Int) -> (Pair, Style) {
+  column = shot.line(row).char_list().find('[') else panic("nothing is chosen")
+  digits = shot.text_at(column + 1, row, 3).replace("-", "").to_int() else panic("not a pair")
+  (hinges.pair(digits), shot.style_at(column, row))
+}
+
+// The body that a change would give if tape stuck to damp panels, or none if it isn't a cube.
+fn previewed(body: Model, move: Move) -> Model? {
+  changed = try Model { ..body, damp: Set() }.after(move)
+  Model { ..body, hinges: changed.hinges }
+}
+
+// Checks the bench after these keys, and what Enter then does. Returns the move that's chosen.
+fn check_choice(position: Position, keys: Str) -> Move {
+  body = position.model
+  shot = position.shot(keys)
+  (cut, _) = chosen_on(shot, cut_row)
+  (taped, style) = chosen_on(shot, tape_row)
+  move = Move.move_hinge(cut, taped)
+
+  sidebar.expect_shape(shot, "Now:", body)
+  board.expect_landing_marks(shot, previewed(body, move) else body)
+  if previewed(body, move) is some(changed) {
+    sidebar.expect_shape(shot, "After:", changed)
+  } else {
+    expect shot.text.contains("After: not a cube")
+  }
+
+  confirmed = position.shot("{keys}\r")
+  if body.after(move) is some(changed) {
+    expect style.color == :green and shot.line(verdict_row).contains("cuts {cut} and tapes {taped}")
+    sidebar.expect_shape(confirmed, "Space unfolds to:", changed)
+  } else {
+    expect style.dim and shot.style_at(1, verdict_row).color == :red
+    expect confirmed.text == shot.text
+  }
+
+  move
+}
+
+test "the bench offers every change, shows the shape that each gives, and Enter gives that shape" {
+  positions = positions_with_tools()
+  expect positions.any(position => position.model.damp.size > 0)
+  expect positions.any(position => position.model.hinges != positions[0].model.hinges)
+  for position in positions {
+    var offered = List<Move>()
+    for cuts in 0..5 {
+      for tapes in 0..10 {
+        offered.push_unique(check_choice(position, "h{"d".repeat(cuts)}s{"d".repeat(tapes)}"))
+      }
+    }
+
+    expect offered.size == 50
+  }
+}
