@@ -2,7 +2,7 @@
 import ./armadillo { Armadillo }
 import ./cube { Panel }
 import ./grid { Cell, Direction }
-import ./hinges { Fault, Hinges, Pair }
+import ./hinges { Fault, Hinges, Pair, folds_into_cube, swapped }
 import ./net { Spot }
 import ./room { Item, Room, Shape, Tile }
 
@@ -36,6 +36,8 @@ pub type Game {
     spot.panel() != :one or @room.tile(spot.cell) is not :puddle
   }
   claim not @armadillo.damp.has(:one)
+  // A panel that's in a puddle is damp, and one that's on a sponge is dry.
+  claim dampness_follows(@room, @armadillo.footprint(), @armadillo.damp, @armadillo.damp)
   // It never falls, since some panel is always on firm ground.
   claim any spot in @armadillo.footprint() { @room.tile(spot.cell) is not :gap }
 
@@ -54,6 +56,16 @@ spec fn dampness_follows(room: Room, footprint: [Spot], before: [Panel], after: 
       == (touches(room, footprint, panel, :puddle)
         or (before.has(panel) and not touches(room, footprint, panel, :sponge)))
   }
+}
+
+spec fn can_move_hinge(game: Game, cut: Pair, taped: Pair) -> Bool {
+  body = game.armadillo
+  pairs = body.hinges.pairs
+  has_tools = game.found(:scissors) > 0 and game.tape_left() > 0
+  tape_sticks = not body.is_flat and not body.damp.has(taped.low) and not body.damp.has(taped.high)
+  stays_whole =
+    pairs.has(cut) and not pairs.has(taped) and folds_into_cube(swapped(pairs, cut, taped))
+  has_tools and tape_sticks and stays_whole
 }
 
 pub fn Game.start(take room: Room) -> Game {
@@ -81,6 +93,19 @@ pub fn Game.after(self, move: Move) -> Game {
   // Hinges only change when the player asks.
   claim if move is not :move_hinge(_, _) and succeeds {
     result.armadillo.hinges == @armadillo.hinges
+  }
+
+  // A hinge change that would break the body is refused, and so is one that lacks what it takes.
+  // Every other is accepted.
+  claim if move is :move_hinge(cut, taped) { succeeds == can_move_hinge(self, cut, taped) }
+
+  // It gives the hinges that were asked for, costs one strip of tape and changes nothing else.
+  claim if move is :move_hinge(cut, taped) and succeeds {
+    result.armadillo.hinges.pairs == swapped(@armadillo.hinges.pairs, cut, taped)
+      and result.tape_left() == @tape_left() - 1
+      and result.armadillo == Armadillo { ..@armadillo, hinges: result.armadillo.hinges }
+      and result.open_gates == @open_gates
+      and result.emptied == @emptied
   }
 
   match move {
@@ -126,7 +151,12 @@ fn Game.with_hinge_moved(self, cut: Pair, taped: Pair) -> Game {
     if @armadillo.damp.has(panel) { fail Refusal.tape_slips(panel) }
   }
 
-  Game { ..@landed(Armadillo { ..@armadillo, hinges: moved }), tape_used: @tape_used + 1 }
+  Game {
+    ..self,
+    armadillo: Armadillo { ..@armadillo, hinges: moved },
+    tape_used: @tape_used + 1,
+    move_count: @move_count + 1,
+  }
 }
 
 // Only a cube fits through the way out.

@@ -112,7 +112,8 @@ pub fn Hinges.moved(self, cut: Pair, taped: Pair) -> Hinges {
   Hinges.of(pairs)
 }
 
-spec fn swapped(pairs: [Pair], cut: Pair, taped: Pair) -> [Pair] {
+// The same hinges, but with `taped` in place of `cut`.
+pub spec fn swapped(pairs: [Pair], cut: Pair, taped: Pair) -> [Pair] {
   at = pairs.find(cut) else return pairs
   pairs[..at] + [taped] + pairs[at + 1..]
 }
