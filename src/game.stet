@@ -40,6 +40,17 @@ pub type Game {
   claim dampness_follows(@room, @armadillo.footprint(), @armadillo.damp, @armadillo.damp)
   // It never falls, since some panel is always on firm ground.
   claim any spot in @armadillo.footprint() { @room.tile(spot.cell) is not :gap }
+  // A panel over a gap is dry, and hinged to one on firm ground.
+  claim every spot in @armadillo.footprint() {
+    @room.tile(spot.cell) is not :gap
+      or can_hang(@room, @armadillo, @armadillo.footprint(), spot.panel())
+  }
+
+spec fn can_hang(room: Room, body: Armadillo, footprint: [Spot], panel: Panel) -> Bool {
+  not body.damp.has(panel) and any firm in footprint {
+    body.hinges.joins(panel, firm.panel()) and room.tile(firm.cell) is not :gap
+  }
+}
 
 spec fn has_room(tile: Tile, open_gates: [Shape]) -> Bool {
   tile is not :clutter(_) and every shape: Shape { tile != :gate(shape) or open_gates.has(shape) }
@@ -172,6 +183,10 @@ pub fn Game.snagged_spots(self, body: Armadillo) -> List<Spot> {
 
 // Returns what stops one of a body's panels from lying on its spot, or none if nothing does.
 fn Game.snag(self, body: Armadillo, footprint: [Spot], spot: Spot) -> Snag? {
+  claim if result is none and @room.tile(spot.cell) is :gap {
+    can_hang(@room, body, footprint, spot.panel())
+  }
+
   match @room.tile(spot.cell) {
     :clutter(_) => :no_room
     :gate(shape) if not @open_gates.has(shape) => :shut_gate
@@ -190,6 +205,8 @@ fn is_held_up(room: Room, hinges: Hinges, footprint: [Spot], panel: Panel) -> Bo
 
 // Puts the body down in its new position, if every panel can lie there.
 fn Game.landed(self, body: Armadillo) -> Game {
+  proved require body.damp == @armadillo.damp
+
   claim if succeeds {
     result.armadillo == Armadillo { ..body, damp: result.armadillo.damp }
       and dampness_follows(@room, body.footprint(), @armadillo.damp, result.armadillo.damp)
@@ -198,6 +215,9 @@ fn Game.landed(self, body: Armadillo) -> Game {
   footprint = body.footprint()
   for at, spot in footprint {
     invariant at == 0 or any firm in footprint { @room.tile(firm.cell) is not :gap }
+    invariant every done in footprint[..at] {
+      @room.tile(done.cell) is not :gap or can_hang(@room, body, footprint, done.panel())
+    }
 
     if @snag(body, footprint, spot) is some(snag) { fail Refusal.snagged(spot, snag) }
   }

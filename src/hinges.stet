@@ -96,6 +96,10 @@ pub fn Hinges.cross() -> Hinges {
 }
 
 pub fn Hinges.joins(self, a: Panel, b: Panel) -> Bool {
+  claim result == any pair in @pairs {
+    pair.low.number == min(a.number, b.number) and pair.high.number == max(a.number, b.number)
+  }
+
   @pairs.any(pair => (pair.low, pair.high) == (a, b) or (pair.low, pair.high) == (b, a))
 }
 
