@@ -45,6 +45,8 @@ pub type Game {
     @room.tile(spot.cell) is not :gap
       or can_hang(@room, @armadillo, @armadillo.footprint(), spot.panel())
   }
+  // No tape is used before it's found.
+  claim @tape_left() >= 0
 
 spec fn can_hang(room: Room, body: Armadillo, footprint: [Spot], panel: Panel) -> Bool {
   not body.damp.has(panel) and any firm in footprint {
@@ -101,9 +103,14 @@ pub fn Game.after(self, move: Move) -> Game {
 
   claim if succeeds { result.room == @room }
 
-  // Hinges only change when the player asks.
+  // Hinges only change, and tape is only used, when the player asks.
   claim if move is not :move_hinge(_, _) and succeeds {
-    result.armadillo.hinges == @armadillo.hinges
+    result.armadillo.hinges == @armadillo.hinges and result.tape_left() >= @tape_left()
+  }
+
+  // Nothing that's been found is lost.
+  claim if succeeds {
+    every item: Item { result.found(item) >= @found(item) }
   }
 
   // A hinge change that would break the body is refused, and so is one that lacks what it takes.
