@@ -71,6 +71,19 @@ spec fn dampness_follows(room: Room, footprint: [Spot], before: [Panel], after: 
   }
 }
 
+spec fn gates_follow(room: Room, footprint: [Spot], before: [Shape], after: [Shape]) -> Bool {
+  every shape: Shape {
+    after.has(shape) == (before.has(shape) or are_pressed(room, footprint, shape))
+  }
+}
+
+// There's a button of this shape, and each one has a panel on it.
+spec fn are_pressed(room: Room, footprint: [Spot], shape: Shape) -> Bool {
+  (any spot in footprint { room.tile(spot.cell) == :button(shape) }) and every cell: Cell {
+    room.tile(cell) != :button(shape) or any spot in footprint { spot.cell == cell }
+  }
+}
+
 spec fn can_move_hinge(game: Game, cut: Pair, taped: Pair) -> Bool {
   body = game.armadillo
   pairs = body.hinges.pairs
@@ -106,6 +119,15 @@ pub fn Game.after(self, move: Move) -> Game {
   // Hinges only change, and tape is only used, when the player asks.
   claim if move is not :move_hinge(_, _) and succeeds {
     result.armadillo.hinges == @armadillo.hinges and result.tape_left() >= @tape_left()
+  }
+
+  // An open gate stays open, and a shut one opens just when all its buttons are pressed at once.
+  claim if succeeds {
+    every shape in @open_gates { result.open_gates.has(shape) }
+  }
+
+  claim if move is not :move_hinge(_, _) and succeeds {
+    gates_follow(@room, result.armadillo.footprint(), @open_gates, result.open_gates)
   }
 
   // Nothing that's been found is lost.
@@ -217,6 +239,7 @@ fn Game.landed(self, body: Armadillo) -> Game {
   claim if succeeds {
     result.armadillo == Armadillo { ..body, damp: result.armadillo.damp }
       and dampness_follows(@room, body.footprint(), @armadillo.damp, result.armadillo.damp)
+      and gates_follow(@room, body.footprint(), @open_gates, result.open_gates)
   }
 
   footprint = body.footprint()
@@ -241,6 +264,8 @@ fn Game.landed(self, body: Armadillo) -> Game {
 }
 
 fn presses_all(room: Room, body: Armadillo, shape: Shape) -> Bool {
+  claim result == are_pressed(room, body.footprint(), shape)
+
   buttons = room.cells_with(:button(shape))
   not buttons.is_empty() and buttons.all(cell => body.covers(cell))
 }

@@ -65,9 +65,21 @@ pub fn Room.height(self) -> Size { @rows.size }
 pub fn Room.width(self) -> Size { @rows[0].size }
 
 pub fn Room.cells_with(self, wanted: Tile) -> List<Cell> {
+  // Clutter is left out, since it goes on forever outside the room.
+  claim if wanted is not :clutter(_) {
+    every cell: Cell { result.has(cell) == (@tile(cell) == wanted) }
+  }
+
   var cells = List<Cell>()
   for y, row in @rows {
+    invariant wanted is :clutter(_)
+      or every cell: Cell { cells.has(cell) == (cell.y < y and @tile(cell) == wanted) }
+
     for x, tile in row {
+      invariant wanted is :clutter(_) or every cell: Cell {
+        cells.has(cell) == ((cell.y < y or (cell.y == y and cell.x < x)) and @tile(cell) == wanted)
+      }
+
       if tile == wanted { cells.push(Cell { x, y }) }
     }
   }
