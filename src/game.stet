@@ -58,6 +58,18 @@ spec fn has_room(tile: Tile, open_gates: [Shape]) -> Bool {
   tile is not :clutter(_) and every shape: Shape { tile != :gate(shape) or open_gates.has(shape) }
 }
 
+spec fn can_lie(game: Game, body: Armadillo, footprint: [Spot], spot: Spot) -> Bool {
+  tile = game.room.tile(spot.cell)
+  keeps_paint_dry = tile is not :puddle or spot.panel() != :one
+  stays_up =
+    tile is not :gap or (body.is_flat and can_hang(game.room, body, footprint, spot.panel()))
+  has_room(tile, game.open_gates) and keeps_paint_dry and stays_up
+}
+
+spec fn can_all_lie(game: Game, body: Armadillo, footprint: [Spot]) -> Bool {
+  every spot in footprint { can_lie(game, body, footprint, spot) }
+}
+
 spec fn touches(room: Room, footprint: [Spot], panel: Panel, tile: Tile) -> Bool {
   any spot in footprint { spot.panel() == panel and room.tile(spot.cell) == tile }
 }
@@ -113,6 +125,43 @@ pub fn Game.after(self, move: Move) -> Game {
   }
 
   claim if move is :unfold and succeeds { result.armadillo.footprint() == @armadillo.net() }
+
+  // Rolling, shuffling, unfolding and curling up are allowed exactly when every panel can lie where
+  // it would land.
+  claim if move is :go(direction) {
+    succeeds == can_all_lie(self, @armadillo, @armadillo.moved(direction).footprint())
+  }
+
+  claim if move is :unfold {
+    succeeds
+      == (not @armadillo.is_flat and can_all_lie(self, @armadillo.unfolded(), @armadillo.net()))
+  }
+
+  claim if move is :curl_on(panel) {
+    succeeds
+      == (@armadillo.is_flat and every spot in @armadillo.net() {
+        spot.panel() != panel or @room.tile(spot.cell) is not :gap
+      })
+  }
+
+  // A cube rolls one tile, and a flat body shuffles one without turning.
+  claim if move is :go(direction) and succeeds {
+    result.armadillo.is_flat == @armadillo.is_flat
+      and result.armadillo.base.cell == @armadillo.base.cell.step(direction)
+      and result.armadillo.base.pose
+        == if @armadillo.is_flat {
+          @armadillo.base.pose
+        } else {
+          @armadillo.base.pose.rolled(direction)
+        }
+  }
+
+  // The panel that it curls up on stays where it was.
+  claim if move is :curl_on(panel) and succeeds {
+    not result.armadillo.is_flat
+      and result.armadillo.base.panel() == panel
+      and @armadillo.net().has(result.armadillo.base)
+  }
 
   claim if succeeds { result.room == @room }
 
@@ -206,15 +255,29 @@ pub fn Game.is_won(self) -> Bool {
 
 // The spots on which a body's panels couldn't lie.
 pub fn Game.snagged_spots(self, body: Armadillo) -> List<Spot> {
+  claim every spot: Spot {
+    result.has(spot)
+      == (body.footprint().has(spot) and not can_lie(self, body, body.footprint(), spot))
+  }
+
+  claim result.is_empty() == can_all_lie(self, body, body.footprint())
+
   footprint = body.footprint()
   footprint.filter(spot => @snag(body, footprint, spot) is not none)
 }
 
+// The panels that the screen marks with a × are all that can stop a cube from unfolding.
+pub proof fn marks_foretell_refusal(game: Game) {
+  require not game.armadillo.is_flat
+
+  claim if game.refusal_of(:unfold) returns refusal {
+    game.snagged_spots(game.armadillo.unfolded()).is_empty() == (refusal is none)
+  }
+}
+
 // Returns what stops one of a body's panels from lying on its spot, or none if nothing does.
 fn Game.snag(self, body: Armadillo, footprint: [Spot], spot: Spot) -> Snag? {
-  claim if result is none and @room.tile(spot.cell) is :gap {
-    can_hang(@room, body, footprint, spot.panel())
-  }
+  claim (result is none) == can_lie(self, body, footprint, spot)
 
   match @room.tile(spot.cell) {
     :clutter(_) => :no_room
@@ -236,6 +299,7 @@ fn is_held_up(room: Room, hinges: Hinges, footprint: [Spot], panel: Panel) -> Bo
 fn Game.landed(self, body: Armadillo) -> Game {
   proved require body.damp == @armadillo.damp
 
+  claim succeeds == can_all_lie(self, body, body.footprint())
   claim if succeeds {
     result.armadillo == Armadillo { ..body, damp: result.armadillo.damp }
       and dampness_follows(@room, body.footprint(), @armadillo.damp, result.armadillo.damp)
@@ -245,9 +309,7 @@ fn Game.landed(self, body: Armadillo) -> Game {
   footprint = body.footprint()
   for at, spot in footprint {
     invariant at == 0 or any firm in footprint { @room.tile(firm.cell) is not :gap }
-    invariant every done in footprint[..at] {
-      @room.tile(done.cell) is not :gap or can_hang(@room, body, footprint, done.panel())
-    }
+    invariant every done in footprint[..at] { can_lie(self, body, footprint, done) }
 
     if @snag(body, footprint, spot) is some(snag) { fail Refusal.snagged(spot, snag) }
   }
