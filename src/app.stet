@@ -23,6 +23,11 @@ pub type App {
   // Unfolding is drawn a panel at a time. The rules and the keys don't wait for it.
   pub readonly panels_to_open: Size = 0,
 }
+  // Whatever changes the game can be undone, apart from entering a place.
+  claim every method except [undo, enter_selected, move_on, start_place] {
+    (@game == old @game and @history == old @history)
+      or @history == old @history + [Frozen.of(old @game)]
+  }
 
 pub fn App.new() -> App { App { game: Game.start(places.all[0].room()) } }
 
@@ -63,6 +68,8 @@ pub fn App.attempt(edit self, move: Move) {
     @game == old @game and @history == old @history
   }
 
+  claim @refusal == (old @game).refusal_of(move)
+
   next = @game.after(move) catch refusal {
     @refusal = refusal
     return
@@ -78,6 +85,12 @@ pub fn App.open_next_panel(edit self) {
 
 // Goes back to the start of this place. That can be undone too, in case the key was a slip.
 pub fn App.restart(edit self) {
+  claim if old @game.move_count == 0 {
+    @game == old @game and @history == old @history
+  } else {
+    @game == Game.start(old @game.room) and @history == old @history + [Frozen.of(old @game)]
+  }
+
   if @game.move_count > 0 { @advance_to(Game.start(@game.room)) }
 }
 

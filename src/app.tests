@@ -74,3 +74,28 @@ test "each walkthrough agrees with the model, and so do random detours from it t
 
   expect model.is_won() and model.has_sequin
 }
+
+test "moves, restarts and undos in any order agree with a stack of models" (seed: u64) {
+  var app = App { game: Game.start(Room.parse(yard)) }, model = Model.start(yard)
+  var earlier = List<Model>(), rng = random.new(seed)
+  for _ in 0..200 {
+    before = copy model
+    match rng.below(12) {
+      0 => {
+        app.restart()
+        model = Model.start(yard)
+        if before.move_count > 0 { earlier.push(before) }
+      }
+      1 | 2 | 3 => {
+        app.undo()
+        model = earlier.pop() else before
+      }
+      else => {
+        attempt_in_both(edit app, edit model, random_move(edit rng))
+        if app.refusal is none { earlier.push(before) }
+      }
+    }
+
+    expect_same(app.game, model)
+  }
+}

@@ -1,6 +1,6 @@
 // The rules: which moves a room allows, and what comes of them. Nothing here knows of the screen.
 import ./armadillo { Armadillo }
-import ./cube { Panel }
+import ./cube { Panel, Pose }
 import ./grid { Cell, Direction }
 import ./hinges { Fault, Hinges, Pair, folds_into_cube, swapped }
 import ./net { Spot }
@@ -108,6 +108,15 @@ spec fn can_move_hinge(game: Game, cut: Pair, taped: Pair) -> Bool {
 
 pub fn Game.start(take room: Room) -> Game {
   require room.tile(room.start) is :floor
+
+  // Every place starts afresh, with nothing left from an earlier try.
+  claim result.room == old room
+    and result.armadillo.base == Spot { cell: room.start, pose: Pose.upright() }
+  claim not result.armadillo.is_flat and result.armadillo.damp.is_empty()
+  claim result.open_gates.is_empty()
+    and result.emptied.is_empty()
+    and result.tape_used == 0
+    and result.move_count == 0
 
   armadillo = Armadillo.new(room.start)
   Game { room: Frozen.of(room), armadillo }
