@@ -120,3 +120,38 @@ test "each flat panel is drawn where it lies, with its paint or drips and what's
 
   expect marks.size == 6
 }
+
+table lower_half_of(symbol: u8) -> Str {
+  '#'        => "▏═▏═"
+  'o'        => "▟██▙"
+  '='        => "____"
+  'a' or 'A' => "(::)"
+  'b' or 'B' => "[::]"
+  ':'        => "░░░░"
+  '~'        => " ~~ "
+  '*'        => "∘°∘°"
+  'x'        => " 8< "
+  't'        => "(o)_"
+  '$'        => " ✦· "
+  'E'        => "EXIT"
+  else       => "    "
+}
+
+test "every other tile is drawn as the map has it, but for open gates and items that are gone" {
+  for position in many_positions() {
+    body = position.model
+    shot = position.shot()
+    covered = body.laid_out().map((_, die) => (die.x, die.y))
+    for y, row in body.rows {
+      for x, symbol in row.bytes {
+        if covered.has((x, y)) { continue }
+        here = Die { ..body.die, x, y }
+        is_open = body.open_gates.has(symbol)
+        is_gone = symbol is 'x' | 't' | '$' and body.taken.has((x, y))
+        expect bottom_of(shot, here)
+          == if is_open { "└  ┘" } else if is_gone { "    " } else { lower_half_of(symbol) }
+        expect (top_of(shot, here) == "╫╫╫╫") == (symbol is 'A' | 'B' and not is_open)
+      }
+    }
+  }
+}

@@ -171,3 +171,7 @@ test "a damp panel won't take tape, and stays damp when another hinge moves" {
   expect game.play("36>23") fails :tape_slips(:three)
   expect game.play("12>14").armadillo.damp == [:three]
 }
+
+test "a damp panel can be cut loose, if the tape goes on two dry ones" {
+  expect on("t x ~ @").play("NNN 26>13").armadillo.damp == [:two]
+}

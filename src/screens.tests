@@ -13,7 +13,7 @@ import ./view
 // One moment of a game, as the real rules and the model each have it.
 pub data Position { game: Game, model: Model }
 
-fn Position.start(map: Str) -> Position {
+pub fn Position.start(map: Str) -> Position {
   Position { game: Game.start(Room.parse(map)), model: Model.start(map) }
 }
 

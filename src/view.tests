@@ -209,3 +209,14 @@ test "no keys crash any screen, at any size" (choices: List<u8>, columns: u8, ro
     if session.has_quit() { return }
   }
 }
+
+test "a place and its sequin stay ticked when the last move is undone" {
+  expect screen_after("{keys_through(0)}um").contains("✓ ✦ The cutting mat")
+  expect screen_after("{keys_through(0)}rm").count("✓") == 1
+}
+
+test "the map says so if every place is finished but a sequin is missing" {
+  var keys = "\r{keys_playing(0, "SEU1 ENNNNEESSEENU1 SU1 SWWW")}\r"
+  for place in 1..places.all.size { keys.add("{keys_through(place)}\r") }
+  expect screen_from_title(keys).contains("there are sequins still to find")
+}

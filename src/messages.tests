@@ -1,0 +1,26 @@
+import ./screens
+
+// Returns what the screen says below the room after these keys, on a map with a space between rows.
+fn said(map: Str, keys: Str) -> Text {
+  screens.Position.start(map.replace(" ", "\n")).shot(keys).line(20).trim()
+}
+
+test said {
+  "@#", "d"                   => "There's no room for panel 3."
+  ".A. ... .@. ...", " "      => "A gate is in panel 1's way. Press all of its buttons at once."
+  "@:", "d"                   => "A cube would fall down that gap."
+  ".:. .:. .@. ...", " "      => "Panel 1 would droop into the gap. It needs a hinge to one on firm ground."
+  "... ::: .~. .@. ...", " w" => "Panel 2 is too damp to hang over a gap. Dry it on a sponge."
+  "@.~", "dd"                 => "That would put your painted face in a puddle!"
+  "@", "1"                    => "You're curled up already. Space unfolds."
+  "@t", "dh"                  => "You need to find scissors before you can move a hinge."
+  "@x", "dh"                  => "You need a strip of tape to move a hinge."
+  "... ... x@t ...", " h"     => "Curl up first."
+  "@~...*", "ddddd"           => "Panel 3 is dry again."
+  "@x", "d"                   => "You found the scissors!"
+  "@t", "d"                   => "You found a strip of tape, enough for one hinge."
+  "@$", "d"                   => "A sequin! Carry it to the exit to keep it."
+  "@b", "d"                   => "Click! The square buttons open their gate."
+  "@xt", "ddh\r"              => "Snip! You have a new hinge."
+  "@.E", "dd"                 => "You're through in 2 moves! Press Enter to go on."
+}
