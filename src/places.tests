@@ -122,6 +122,12 @@ test "the open door needs both strips of tape" {
   )
 }
 
+test "the open door's buttons are five tiles from end to end" {
+  [first, last] =
+    Room.parse(map_of("The open door")).cells_with(:button(:round)) else panic("not two")
+  expect (last.x - first.x).abs() + 1 == 5
+}
+
 test "the open door needs its gate opened by two rows of three" {
   expect needs(dry_map_of("The open door"), (before, _, after) => {
     after.open_gates != before.open_gates and row_sizes(after.armadillo) == [3, 3]
