@@ -72,9 +72,6 @@ pub fn Room.cells_with(self, wanted: Tile) -> List<Cell> {
 
   var cells = List<Cell>()
   for y, row in @rows {
-    invariant wanted is :clutter(_)
-      or every cell: Cell { cells.has(cell) == (cell.y < y and @tile(cell) == wanted) }
-
     for x, tile in row {
       invariant wanted is :clutter(_) or every cell: Cell {
         cells.has(cell) == ((cell.y < y or (cell.y == y and cell.x < x)) and @tile(cell) == wanted)
