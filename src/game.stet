@@ -112,6 +112,7 @@ pub fn Game.start(take room: Room) -> Game {
   // Every place starts afresh, with nothing left from an earlier try.
   claim result.room == old room
     and result.armadillo.base == Spot { cell: room.start, pose: Pose.upright() }
+  claim result.armadillo.hinges == Hinges.cross()
   claim not result.armadillo.is_flat and result.armadillo.damp.is_empty()
   claim result.open_gates.is_empty()
     and result.emptied.is_empty()
@@ -173,6 +174,9 @@ pub fn Game.after(self, move: Move) -> Game {
   }
 
   claim if succeeds { result.room == @room }
+
+  // Every move counts, which is how a restart knows that there's something to go back from.
+  claim if succeeds { result.move_count == @move_count + 1 }
 
   // Hinges only change, and tape is only used, when the player asks.
   claim if move is not :move_hinge(_, _) and succeeds {
