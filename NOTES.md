@@ -14,8 +14,11 @@ The spec is a short brief. These are the readings that the owner is most likely 
 3. I unfold only when every panel has room, and no panel of mine is ever inside a wall or a shut gate.
 4. Paint and dampness stay with their own panels, however I roll, fold or move my hinges.
 5. My painted face never touches a puddle.
-6. A refused move costs me nothing, and any other move can be undone.
-7. Every place can be finished.
+6. A refused move costs me nothing, and any other move or a restart can be undone.
+7. Every place can be finished, and needs what its hint says it needs.
+8. A panel of mine that's over a gap is dry, and hinged to one on firm ground.
+9. My tape never goes below none, and no move shuts an open gate.
+10. What the screen says of my body is true. While I'm a cube, a × shows exactly when I can't unfold.
 
 ## Other rules
 - Every place starts afresh: curled up, dry, hinged as a cross, with the painted face on top and no tools.
@@ -23,6 +26,7 @@ The spec is a short brief. These are the readings that the owner is most likely 
 - Any panel that touches an item picks it up. Scissors last for the whole place.
 - A gate has to be open before a panel moves into it, so one move can't both open it and enter it.
 - A damp panel can be cut loose, and can hold up a dry one that's over a gap.
+- If the screen is too narrow for both, the ×s on the room's border take the place of its name.
 - Wasting tape can leave a place with no way out. The game doesn't say so, but undo and restart always work, and a restart can itself be undone.
 - Looking at the map keeps the game in progress. Entering another place drops it, with its undo history.
 - A finished place and its sequin stay ticked on the map until the program ends, even if the last move is undone.

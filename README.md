@@ -28,17 +28,33 @@ The panels are numbered like a die, and panel 1 is the painted face. While you'r
 - A gate opens for good when all of its buttons are pressed at once.
 
 ## What's proved
-- The body always has five hinges, each on an edge of the cube, which hold all six panels in one piece. A hinge change that would break that is refused.
-- Unfolding lays down each of the six panels exactly once, and leaves the bottom one where it is. It's never refused when all six would land on plain floor.
-- No panel that's on the ground is ever in clutter or a shut gate, and at least one is always on firm ground.
+The proofs are about the rules, and stop short of the screen and the keys. They cover every map and every move, but don't rule out a crash.
+
+The body:
+- It always has five hinges, each on an edge of the cube, which hold all six panels in one piece.
+- A hinge change that would break that is refused. Any other is accepted exactly when you're curled up, you have scissors and tape, and the two panels to tape are dry and not hinged already. It gives the hinges that you asked for, costs one strip of tape and moves nothing else.
+- Unfolding lays down each of the six panels exactly once, and leaves the bottom one where it is. Curling up leaves the chosen panel where it is. Where the others land is only tested.
 - The painted face is never in a puddle, and never damp.
 - A panel gets damp only by touching a puddle itself, and dries only by touching a sponge.
+
+The room:
+- No panel that's on the ground is ever in clutter or a shut gate, and at least one is always on firm ground. A panel over a gap is always dry, and hinged to one on firm ground.
+- A cube can always roll or unfold, and a flat body shuffle or curl up, unless that would break one of these rules.
+- The game lists a panel as blocked exactly when it can't land, and unfolding is refused exactly when it lists one. Drawing the × for it is only tested.
+- A gate opens exactly when all of its buttons are pressed at once, and no move shuts it again.
+- Tape never goes below none, and only a hinge change uses it. No move loses the scissors or a sequin. Picking things up is only tested.
+
+Undo:
 - A refused move leaves the game as it was, and undo restores it exactly as it was before the last move.
+- A restart puts the place back as it began. It can be undone, as can every other change to the game but entering a place and undo itself.
 
 ## What's only tested
-- *Where* the panels land. All 384 ways to hinge a cube, in all 24 poses, are checked against a model that folds the flat shape up in space.
-- Rolling, shuffling, bridging, gates, items and which other moves are allowed, by examples and by random games against a separate model.
+- *Where* the panels land, and that no two overlap. All 384 ways to hinge a cube, in all 24 poses, are checked against a model that folds the flat shape up in space.
+- How a roll turns the cube, picking up items, winning, reading the maps and which reason a refusal gives. These have examples, and the moves are also compared with a separate model in random games, in all eight places.
 - That every place can be finished with its sequin, by playing each from the keyboard.
-- The screen and the keys.
+- That each place needs what its hint says it does, such as a sponge, a moved hinge or one shape. A search tries every way through that does without it. For the water jar, it only shows that the puddles force wading and a detour.
+- What the screen says of the body: each ×, the cube's eyes and color, the flat panels, the sidebar and the bench's preview. They're read back and compared with the model, along every place's walkthrough and in random games. That's at 80 by 24, and for the × at four other sizes too.
+- The keys, the messages and the map screen, by examples.
 
-The maps are checked as each place is entered.
+## What's checked as it runs
+A place's map is checked as it's entered, and a bad one causes a panic.
