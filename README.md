@@ -32,14 +32,14 @@ The proofs are about the rules, and stop short of the screen and the keys. They 
 
 The body:
 - It always has five hinges, each on an edge of the cube, which hold all six panels in one piece.
-- A hinge change that would break that is refused. Any other is accepted exactly when you're curled up, you have scissors and tape, and the two panels to tape are dry and not hinged already. It gives the hinges that you asked for, costs one strip of tape and moves nothing else.
+- A hinge change that would break that is refused. Any other is accepted exactly when you're curled up, you have scissors and tape, the hinge to cut is there, and the two panels to tape are dry and not hinged already. It gives the hinges that you asked for, costs one strip of tape and moves nothing else.
 - Unfolding lays down each of the six panels exactly once, and leaves the bottom one where it is. Curling up leaves the chosen panel where it is. Where the others land is only tested.
 - The painted face is never in a puddle, and never damp.
 - A panel gets damp only by touching a puddle itself, and dries only by touching a sponge.
 
 The room:
 - No panel that's on the ground is ever in clutter or a shut gate, and at least one is always on firm ground. A panel over a gap is always dry, and hinged to one on firm ground.
-- A cube can always roll or unfold, and a flat body shuffle or curl up, unless that would break one of these rules.
+- A cube can always roll or unfold, and a flat body shuffle or curl up, unless a panel would land in clutter, in a shut gate or over a gap where it can't hang, or the painted face in a puddle.
 - The game lists a panel as blocked exactly when it can't land, and unfolding is refused exactly when it lists one. Drawing the × for it is only tested.
 - A gate opens exactly when all of its buttons are pressed at once, and no move shuts it again.
 - Tape never goes below none, and only a hinge change uses it. No move loses the scissors or a sequin. Picking things up is only tested.
