@@ -108,6 +108,11 @@ test "the sidebar shows what's underneath, and where each roll would land" {
   expect screen_after("d ").contains("on panel 3")
 }
 
+test "the sidebar doesn't offer to curl up over a gap" {
+  expect screen_after("dw dd ", place: 2).contains("A cube would fall down that gap")
+  expect not screen_after("dw dd", place: 2).contains("Space curls you up")
+}
+
 test "undo takes back moves but not refusals, and does nothing at the start" {
   expect screen_after("dddwu") == screen_after("dd")
   expect screen_after("d \x7fuuu") == screen_after("")
