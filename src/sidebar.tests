@@ -65,11 +65,32 @@ test "the sidebar shows the flat shape, turned as it lies or would lie on the fl
   }
 }
 
-test "Space curls up on the panel that the sidebar names" {
+// The four rows that tell a flat body how to curl up, as one line.
+fn curling_help_on(shot: Shot) -> Text { lines_of(shot)[1..5].join(" ") }
+
+test "the sidebar offers Space just when it works, and Space curls up on the panel that it names" {
+  var outcomes = Set<Bool>()
   for position in many_positions().filter(position => position.model.is_flat) {
     number = position.model.die.number_facing(down)
-    expect line_of(position.shot(), 2).starts_with("on panel {number}.")
+    works = position.model.after(:curl_on(Panel.all[number - 1])) is not none
+    expect curling_help_on(position.shot()).contains("Space curls you up on panel {number}.")
+      == works
+    expect position.shot(" ").text.contains("Curled up") == works
     expect position.shot(" ").text == position.shot("{number}").text
+    outcomes.add(works)
+  }
+
+  expect outcomes.size == 2
+}
+
+test "the sidebar offers just the numbers that curl the body up" {
+  for position in many_positions().filter(position => position.model.is_flat) {
+    (_, some(keys)) = curling_help_on(position.shot()).cut_text("press") else panic("no keys")
+    for panel in Panel.all {
+      works = position.model.after(:curl_on(panel)) is not none
+      expect keys.contains("{panel.number}") == works
+      expect position.shot("{panel.number}").text.contains("Curled up") == works
+    }
   }
 }
 
