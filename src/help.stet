@@ -8,7 +8,7 @@ import ./room { Tile }
 const keys = """
   arrows or wasd   Roll if you're a cube, or shuffle if you're flat.
   space            Unfold, or curl up again.
-  1 to 6           Curl up on that panel, wherever it lies.
+  1 to 6           Curl up on that panel, unless it's over a gap.
   h                Cut one hinge and tape on another.
   u  r  m          Undo, restart this place, or go to the map.
   """

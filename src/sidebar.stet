@@ -14,7 +14,7 @@ pub fn show(game: Game) {
   body = game.armadillo
   title = if body.is_flat { "Laid flat" } else { "Curled up" }
   ui.panel(title, width: :fixed(columns), padding: (1, 0), () => {
-    if body.is_flat { curling_help(body) } else { rolling_help(body) }
+    if body.is_flat { curling_help(game) } else { rolling_help(body) }
     ui.separator()
     ui.label(if body.is_flat { "Your shape:" } else { "Space unfolds to:" })
     ui.canvas(height: :fixed(5), (edit frame) => draw_net(edit frame, body))
@@ -49,10 +49,20 @@ fn belongings(game: Game) {
   if game.found(:sequin) > 0 { ui.label(" ✦   Sequin") }
 }
 
-fn curling_help(body: Armadillo) {
-  ui.column(height: :fixed(4), () => {
-    ui.text("Space curls you up on panel {body.base.panel().number}. Or press any panel's number.")
-  })
+// Only offers the keys that the rules would accept.
+fn curling_help(game: Game) {
+  base = game.armadillo.base.panel()
+  choices = Panel.all.filter(panel => game.refusal_of(:curl_on(panel)) is none)
+  ui.text(
+    if choices.has(base) {
+      "Space curls you up on panel {base.number}."
+    } else {
+      "Space won't curl you up over a gap."
+    }
+  )
+
+  ui.label("To curl up, press:")
+  ui.label(choices.map(panel => "{panel.number}").join(" "))
 }
 
 // Shows the bottom panel, and around it the one that a roll each way would stop on.
