@@ -1,4 +1,5 @@
 // Helpers for tests that read the screen back, and compare what it says with the model.
+import colors { ColorSupport }
 import random
 import extra/term_ui as ui
 import extra/tui { Frame, Style }
@@ -57,6 +58,13 @@ pub fn Position.shot(self, keys: Str = "", size: (Int, Int) = (80, 24)) -> Shot 
 fn Shot.of(frame: Frame) -> Shot {
   rows = frame.runs().map(row => row.flat_map(run => run.text.char_list().map(c => (c, run.style))))
   Shot { text: frame.text(), rows }
+}
+
+// A frame as a terminal that has only these colors would show it.
+pub fn Shot.in_palette(frame: Frame, palette: ColorSupport) -> Shot {
+  var display = tui.Display.new(tui.Modes { palette }), terminal = tui.Pane.new(80, 24, 0)
+  _ = terminal.push(display.draw(frame))
+  Shot.of(terminal.frame(0))
 }
 
 pub fn Shot.text_at(self, column: Int, row: Int, width: Int) -> Text {

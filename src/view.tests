@@ -3,6 +3,7 @@ import extra/tui { Frame }
 import ./game
 import ./hinges
 import ./places
+import ./screens { Shot }
 
 const up = "\x1b[A"
 const down = "\x1b[B"
@@ -224,4 +225,13 @@ test "the map says so if every place is finished but a sequin is missing" {
   var keys = "\r{keys_playing(0, "SEU1 ENNNNEESSEENU1 SU1 SWWW")}\r"
   for place in 1..places.all.size { keys.add("{keys_through(place)}\r") }
   expect screen_from_title(keys).contains("there are sequins still to find")
+}
+
+test "the button tin's wall doesn't look like bare floor on a terminal with 16 colors" {
+  var app = App.new(), session = ui.Session.new((80, 24))
+  session.send_keys("{down}\r")
+  shot = Shot.in_palette(render(edit session, edit app), :ansi16)
+  floor = shot.style_at(1, 1).background
+  wall = shot.style_at(1 + 4 * 6, 1 + 2 * each(2..9))
+  expect wall.color != floor or wall.background != floor
 }
