@@ -85,6 +85,20 @@ pub fn Shot.background_at(self, column: Int, row: Int) -> Rgb? {
   }
 }
 
+// The characters that can't be seen, because they're the same color as what's behind them.
+pub fn Shot.invisible(self) -> Text {
+  var symbols = ""
+  for row in @rows {
+    for (symbol, style) in row {
+      if symbol != ' ' and style.color != :usual and style.color == style.background {
+        symbols.push_char(symbol)
+      }
+    }
+  }
+
+  symbols
+}
+
 // How a panel should be named wherever it's drawn, with its eyes or its drips.
 pub fn label_of(body: Model, number: Int) -> Text {
   if number == 1 { "•1•" } else if body.damp.has(number) { "~{number}~" } else { " {number} " }

@@ -1,4 +1,6 @@
 // A Session runs the view with no terminal.
+import colors { ColorSupport }
+import random
 import extra/tui { Frame }
 import ./game
 import ./hinges
@@ -234,4 +236,17 @@ test "the button tin's wall doesn't look like bare floor on a terminal with 16 c
   floor = shot.style_at(1, 1).background
   wall = shot.style_at(1 + 4 * 6, 1 + 2 * each(2..9))
   expect wall.color != floor or wall.background != floor
+}
+
+test "all that's drawn in a place or its help can be seen, however few colors the terminal has" {
+  palette = each(ColorSupport.ansi16, ColorSupport.ansi256, ColorSupport.true_color)
+  place = each(0..places.all.size)
+  var app = App.new(), session = ui.Session.new((80, 24)), rng = random.new(1)
+  wandering = List.filled_by(100, _ => "wasdwasd 123456".char_list()[rng.below(15)])
+  session.send_keys("{down.repeat(place)}\r")
+  for key in "??{keys_through(place)}r".char_list() + wandering {
+    session.send_keys("{key}")
+    expect Shot.in_palette(render(edit session, edit app), palette).invisible() == ""
+    session.advance(time_per_panel)
+  }
 }
