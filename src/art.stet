@@ -13,7 +13,7 @@ pub type Rgb = (u8, u8, u8)
 pub const cardboard: Rgb = (222, 178, 120)
 pub const paint: Rgb = (250, 140, 175)
 pub const wet_cardboard: Rgb = (135, 165, 190)
-pub const pencil: Rgb = (70, 40, 20)
+pub const pencil: Rgb = (36, 30, 26)  // A brown would come out red in 16 colors, as paint does.
 pub const alarm: Rgb = (225, 60, 50)
 pub const white: Rgb = (255, 255, 255)
 
@@ -61,7 +61,7 @@ pub fn tile_sprite(tile: Tile, cell: Cell, mat: Rgb, open_gates: [Shape]) -> Spr
     :floor => sprite("    ", "    ", white, floor)
     :clutter(:books) => {
       cover = book_covers[(cell.x * cell.y + cell.x + 2 * cell.y).floor_mod(book_covers.size)]
-      sprite("▏▔▏▔", "▏═▏═", mix(cover, (0, 0, 0), 40), cover)
+      sprite("▏▔▏▔", "▏═▏═", mix(cover, (0, 0, 0), 60), cover)
     }
     :clutter(:reel) => sprite("▜██▛", "▟██▙", (140, 124, 160), floor)
     :clutter(:ruler) => sprite("│╵╵╵", "____", (60, 60, 56), (140, 140, 128))
@@ -74,7 +74,7 @@ pub fn tile_sprite(tile: Tile, cell: Cell, mat: Rgb, open_gates: [Shape]) -> Spr
       if open_gates.has(shape) { return sprite("┌  ┐", "└  ┘", color, floor) }
       sprite("╫╫╫╫", button, pencil, color)
     }
-    :gap => sprite("░░░░", "░░░░", (22, 22, 30), (4, 4, 8))
+    :gap => sprite("░░░░", "░░░░", (64, 64, 76), (4, 4, 8))
     :puddle => sprite("    ", " ~~ ", (130, 190, 255), mix((30, 80, 165), floor, 20))
     :sponge => sprite("°∘°∘", "∘°∘°", (150, 120, 20), (245, 225, 80))
     :item(:scissors) => sprite("    ", " 8< ", white, mix(floor, (200, 70, 200), 45))

@@ -1,7 +1,9 @@
 // Reads the room back from the screen, at many positions, and compares it with the model.
+import colors { ColorSupport }
 import ./art
 import ./model { Die, Model, Vector }
-import ./screens { Shot, color_of, label_of, many_positions }
+import ./places
+import ./screens { Position, Shot, color_of, label_of, many_positions }
 
 // At 80 by 24 a whole place fits inside the border, without scrolling.
 fn is_on_screen(die: Die) -> Bool { 0 <= die.x < 14 and 0 <= die.y < 9 }
@@ -151,6 +153,21 @@ test "every other tile is drawn as the map has it, but for open gates and items 
         expect bottom_of(shot, here)
           == if is_open { "└  ┘" } else if is_gone { "    " } else { lower_half_of(symbol) }
         expect (top_of(shot, here) == "╫╫╫╫") == (symbol is 'A' | 'B' and not is_open)
+      }
+    }
+  }
+}
+
+test "a painted, damp or plain panel and its landing mark can be seen on every tile and floor" {
+  palette = each(ColorSupport.ansi16, ColorSupport.ansi256)
+  for symbol in ".#o=aAbB:~*xt$E".chars {
+    game = Position.start("___\n_._\n_@_\n___".replace("_", "{symbol}")).game
+    for place in places.all {
+      for is_flat in [false, true] {
+        var frame = Frame.new((80, 24))
+        body = Armadillo { ..game.armadillo, is_flat, damp: [:three] }
+        draw(edit frame, game, body, place.floor_color, 0)
+        expect Shot.in_palette(frame, palette).invisible() == ""
       }
     }
   }
