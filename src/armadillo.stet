@@ -2,7 +2,7 @@
 import ./cube { Panel, Pose }
 import ./grid { Cell, Direction }
 import ./hinges { Hinges }
-import ./net { Spot }
+import ./net { Spot, is_net }
 
 // `base` is the bottom of the cube, or the panel that a flat body unfolded from.
 pub data Armadillo { hinges: Hinges, base: Spot, is_flat: Bool = false, damp: List<Panel> = [] }
@@ -12,10 +12,16 @@ pub fn Armadillo.new(cell: Cell) -> Armadillo {
 }
 
 // Where the panels are when it's flat, or where they would land if it unfolded now.
-pub fn Armadillo.net(self) -> List<Spot> { net.unfold(@hinges, @base) }
+pub fn Armadillo.net(self) -> List<Spot> {
+  claim is_net(result, @hinges, @base)
+
+  net.unfold(@hinges, @base)
+}
 
 // The panels that are down on the ground.
 pub fn Armadillo.footprint(self) -> List<Spot> {
+  claim if @is_flat { is_net(result, @hinges, @base) } else { result == [@base] }
+
   if @is_flat { @net() } else { [@base] }
 }
 

@@ -48,6 +48,9 @@ pub fn Pose.side(self, direction: Direction) -> Panel {
 pub fn Pose.rolled(self, direction: Direction) -> Pose {
   claim result.bottom == @side(direction) and result.side(direction) == @top()
 
+  // The two panels at the ends of that edge stay where they are, so the cube is never mirrored.
+  claim if direction is :north | :south { result.east == @east } else { result.north == @north }
+
   match direction {
     :north => Pose { bottom: @north, north: @top(), east: @east }
     :east => Pose { bottom: @east, north: @north, east: @top() }

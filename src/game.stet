@@ -134,7 +134,11 @@ pub fn Game.after(self, move: Move) -> Game {
     if every spot in @armadillo.net() { @room.tile(spot.cell) is :floor } { succeeds }
   }
 
-  claim if move is :unfold and succeeds { result.armadillo.footprint() == @armadillo.net() }
+  claim if move is :unfold and succeeds {
+    result.armadillo.is_flat
+      and result.armadillo.base == @armadillo.base
+      and result.armadillo.footprint() == @armadillo.net()
+  }
 
   // Rolling, shuffling, unfolding and curling up are allowed exactly when every panel can lie where
   // it would land.
