@@ -96,6 +96,20 @@ spec fn are_pressed(room: Room, footprint: [Spot], shape: Shape) -> Bool {
   }
 }
 
+spec fn items_follow(before: Game, footprint: [Spot], after: Game) -> Bool {
+  are_gained = every item: Item {
+    after.found(item)
+      == before.found(item) + footprint.count(spot => before.tile(spot.cell) == :item(item))
+  }
+
+  are_gone = every cell: Cell {
+    is_taken = before.tile(cell) is :item(_) and any spot in footprint { spot.cell == cell }
+    after.tile(cell) == if is_taken { :floor } else { before.tile(cell) }
+  }
+
+  are_gained and are_gone and after.tape_used == before.tape_used
+}
+
 spec fn can_move_hinge(game: Game, cut: Pair, taped: Pair) -> Bool {
   body = game.armadillo
   pairs = body.hinges.pairs
@@ -194,6 +208,11 @@ pub fn Game.after(self, move: Move) -> Game {
 
   claim if move is not :move_hinge(_, _) and succeeds {
     gates_follow(@room, result.armadillo.footprint(), @open_gates, result.open_gates)
+  }
+
+  // Each panel picks up the item that it lands on, which is then gone from the floor.
+  claim if move is not :move_hinge(_, _) and succeeds {
+    items_follow(self, result.armadillo.footprint(), result)
   }
 
   // Nothing that's been found is lost.
@@ -321,6 +340,7 @@ fn Game.landed(self, body: Armadillo) -> Game {
     result.armadillo == Armadillo { ..body, damp: result.armadillo.damp }
       and dampness_follows(@room, body.footprint(), @armadillo.damp, result.armadillo.damp)
       and gates_follow(@room, body.footprint(), @open_gates, result.open_gates)
+      and items_follow(self, body.footprint(), result)
   }
 
   footprint = body.footprint()
@@ -337,9 +357,25 @@ fn Game.landed(self, body: Armadillo) -> Game {
     open_gates: Shape.all.filter(
       shape => @open_gates.has(shape) or presses_all(@room, body, shape)
     ),
-    emptied: @emptied + footprint.map(spot => spot.cell).filter(cell => @tile(cell) is :item(_)),
+    emptied: @emptied_after(footprint),
     move_count: @move_count + 1,
   }
+}
+
+// The cells whose items are gone once these panels have landed.
+fn Game.emptied_after(self, footprint: [Spot]) -> List<Cell> {
+  claim every item: Item {
+    result.count(cell => @room.tile(cell) == :item(item))
+      == @found(item) + footprint.count(spot => @tile(spot.cell) == :item(item))
+  }
+
+  claim every cell: Cell {
+    result.has(cell)
+      == (@emptied.has(cell)
+        or (@tile(cell) is :item(_) and any spot in footprint { spot.cell == cell }))
+  }
+
+  @emptied + footprint.filter(spot => @tile(spot.cell) is :item(_)).map(spot => spot.cell)
 }
 
 fn presses_all(room: Room, body: Armadillo, shape: Shape) -> Bool {
