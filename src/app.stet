@@ -39,12 +39,18 @@ pub fn App.open_map(edit self) { (@screen, @selected) = (:map, @place_index) }
 
 // A look at the map doesn't lose the player's progress in the place that they were in.
 pub fn App.enter_selected(edit self) {
+  claim if old @selected == old @place_index and not (old @game).is_won() {
+    @game == old @game and @history == old @history
+  }
+
   if @selected != @place_index or @game.is_won() { @start_place(@selected) }
   @screen = :playing
 }
 
 // Goes through the exit to the next place, or to the map after the last one.
 pub fn App.move_on(edit self) {
+  proved require @game.is_won()
+
   if @place_index + 1 < places.all.size { @start_place(@place_index + 1) } else { @open_map() }
 }
 
