@@ -1,6 +1,7 @@
 import ./armadillo { Armadillo }
 import ./cube { Panel, Pose }
 import ./game { Game }
+import ./grid { Cell, Direction }
 import ./search { fewest_moves, needs }
 
 // A way through each place that picks up its sequin, in the notation of `game.moves`.
@@ -88,6 +89,22 @@ test "the spilled water jar needs wading, and a detour to keep the paint dry" {
   careful = fewest_moves(map, (_, _, _) => true) else panic("there's no way through")
   direct = fewest_moves(map.replace("~", "."), (_, move, _) => move is :go(_)) else panic("no way")
   expect careful > direct
+}
+
+// Whether a cube can roll to the exit without ever coming back to a tile that it has left.
+fn can_roll_out_without_circling(played: Game, left: [Cell]) -> Bool {
+  here = played.armadillo.base.cell
+  if left.has(here) { return false }
+  played.is_won() or Direction.all.any(way => {
+    next = played.after(:go(way)) catch _ { return false }
+    can_roll_out_without_circling(next, left + [here])
+  })
+}
+
+test "the spilled water jar's puddles make a cube roll around in a circle" {
+  name = "The spilled water jar"
+  expect not can_roll_out_without_circling(Game.start(Room.parse(map_of(name))), [])
+  expect can_roll_out_without_circling(Game.start(Room.parse(dry_map_of(name))), [])
 }
 
 test "the draining board needs a bridge, and a sponge to dry it" {
