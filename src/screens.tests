@@ -32,6 +32,8 @@ pub fn many_positions() -> List<Position> {
       positions.push(position)
       position = position.after(move) else panic("a walkthrough is refused")
     }
+
+    positions.push(position)
   }
 
   for _ in 0..10 {
