@@ -9,13 +9,13 @@ There are eight places to get through, each with a sequin to find.
     stet build
     tmp/main
 
-It's best on a color terminal of at least 80 by 24. On a smaller one the room scrolls.
+It's best on a color terminal of at least 80 by 24. On a smaller one the room scrolls, and the hint and the sidebar may be cut short or left out.
 
 | Key | What it does |
 |-|-|
 | Arrows, or `w` `a` `s` `d` | Roll as a cube, or shuffle when flat |
 | Space | Unfold, or curl up again |
-| `1` to `6` | Curl up on that panel, which is how you cross a gap |
+| `1` to `6` | Curl up on that panel, if it's on firm ground. That's how you cross a gap |
 | `h` | Move a hinge: the arrows choose what to cut and tape, and Enter does it |
 | `u` or Backspace, `r` | Undo, restart this place |
 | `m`, `?`, `q` | Map, help, quit |
@@ -33,7 +33,8 @@ The proofs are about the rules, and stop short of the screen and the keys. They 
 The body:
 - It always has five hinges, each on an edge of the cube, which hold all six panels in one piece.
 - A hinge change that would break that is refused. Any other is accepted exactly when you're curled up, you have scissors and tape, the hinge to cut is there, and the two panels to tape are dry and not hinged already. It gives the hinges that you asked for, costs one strip of tape and moves nothing else.
-- Unfolding lays down each of the six panels exactly once, and leaves the bottom one where it is. Curling up leaves the chosen panel where it is. Where the others land is only tested.
+- A roll tips the cube over one edge, onto the next tile.
+- Unfolding lays down each of the six panels exactly once, and leaves the bottom one where it is. Each of the others lies one roll away from a panel that it's hinged to. Curling up leaves the chosen panel where it is. That no two panels overlap is only tested.
 - The painted face is never in a puddle, and never damp.
 - A panel gets damp only by touching a puddle itself, and dries only by touching a sponge.
 
@@ -42,18 +43,21 @@ The room:
 - A cube can always roll or unfold, and a flat body shuffle or curl up, unless a panel would land in clutter, in a shut gate or over a gap where it can't hang, or the painted face in a puddle.
 - The game lists a panel as blocked exactly when it can't land, and unfolding is refused exactly when it lists one. Drawing the × for it is only tested.
 - A gate opens exactly when all of its buttons are pressed at once, and no move shuts it again.
-- Tape never goes below none, and only a hinge change uses it. No move loses the scissors or a sequin. Picking things up is only tested.
+- Each panel picks up the item that it lands on, which is then gone from the floor, and there's no other way to get one.
+- Tape never goes below none, and only a hinge change uses it. No move loses the scissors or a sequin.
 
 Undo:
 - A refused move leaves the game as it was, and undo restores it exactly as it was before the last move.
 - A restart puts the place back as it began. It can be undone, as can every other change to the game but entering a place and undo itself.
+- Going back from the map to the place that you're in keeps your game and its undo history, unless you're at its exit.
 
 ## What's only tested
-- *Where* the panels land, and that no two overlap. All 384 ways to hinge a cube, in all 24 poses, are checked against a model that folds the flat shape up in space.
-- How a roll turns the cube, picking up items, winning, reading the maps and which reason a refusal gives. These have examples, and the moves are also compared with a separate model in random games, in all eight places.
+- That no two panels overlap, and that the flat shape folds back up into the same cube. All 384 ways to hinge a cube, in all 24 poses, are checked against a model that folds the flat shape up in space.
+- Winning, reading the maps and which reason a refusal gives. These have examples, and the moves are also compared with a separate model in random games, in all eight places.
 - That every place can be finished with its sequin, by playing each from the keyboard.
-- That each place needs what its hint says it does, such as a sponge, a moved hinge or one shape. A search tries every way through that does without it. For the water jar, it only shows that the puddles force wading and a detour.
+- That each place needs what its hint says it does, such as a sponge, a moved hinge or one shape. A search tries every way through that does without it. For the water jar's circle, it only tries rolling.
 - What the screen says of the body: each ×, the cube's eyes and color, the flat panels, the sidebar and the bench's preview. They're read back and compared with the model, along every place's walkthrough and in random games. That's at 80 by 24, and for the × at four other sizes too.
+- That nothing in a place or the help is drawn in the color of its own background, with 16, 256 or all colors.
 - The keys, the messages and the map screen, by examples.
 
 ## What's checked as it runs
