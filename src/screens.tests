@@ -57,7 +57,7 @@ pub fn Position.shot(self, keys: Str = "", size: (Int, Int) = (80, 24)) -> Shot 
   Shot.of(view.render(edit session, edit playing))
 }
 
-fn Shot.of(frame: Frame) -> Shot {
+pub fn Shot.of(frame: Frame) -> Shot {
   rows = frame.runs().map(row => row.flat_map(run => run.text.char_list().map(c => (c, run.style))))
   Shot { text: frame.text(), rows }
 }

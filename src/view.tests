@@ -2,6 +2,7 @@
 import colors { ColorSupport }
 import random
 import extra/tui { Frame }
+import ./art
 import ./game
 import ./hinges
 import ./places
@@ -12,12 +13,15 @@ const down = "\x1b[B"
 const right = "\x1b[C"
 const left = "\x1b[D"
 
+// A way through the cutting mat, without its sequin.
+const through_the_mat = "sd 1dwwwwddssddw 1s 1saaa"
+
 pub fn render(edit session: ui.Session, edit app: App) -> Frame {
   session.render((edit provider) => with ui.View = edit provider { show(edit app) })
 }
 
-// Returns the text on the screen after these keys are typed at the opening screen.
-fn screen_from_title(keys: Str, size: (Int, Int) = (80, 24)) -> Text {
+// Returns the screen after these keys are typed at the opening screen.
+fn frame_from_title(keys: Str, size: (Int, Int) = (80, 24)) -> Frame {
   var app = App.new(), session = ui.Session.new(size)
   session.send_keys(keys)
   var frame = render(edit session, edit app)
@@ -26,7 +30,11 @@ fn screen_from_title(keys: Str, size: (Int, Int) = (80, 24)) -> Text {
     frame = render(edit session, edit app)
   }
 
-  frame.text()
+  frame
+}
+
+fn screen_from_title(keys: Str, size: (Int, Int) = (80, 24)) -> Text {
+  frame_from_title(keys, size).text()
 }
 
 // The same, but the keys are typed after entering one of the places.
@@ -140,6 +148,22 @@ test "the whole game can be played from the keyboard" {
 test "the armadillo waits at the exit until Enter" {
   expect screen_after("{keys_through(0)}d ").contains("You're through in 29 moves, with the sequin")
   expect screen_after("{keys_through(0)}\r") == screen_after("", place: 1)
+}
+
+test "a win raises no alarm" {
+  won = Shot.of(frame_from_title("\r{through_the_mat}"))
+  expect won.text.contains("You're through in 25 moves!")
+  expect not won.text.contains("×") and won.style_at(0, 0) != art.ink_only(art.alarm)
+  expect won.text.contains("At the exit") and won.text.contains("Moves: 25")
+  expect not won.text.contains("A roll lands on") and not won.text.contains("Space unfolds to")
+}
+
+test "undo or restart brings the marks back after a win" {
+  undone = Shot.of(frame_from_title("\r{through_the_mat}u"))
+  expect undone.text.contains("Curled up") and undone.text.contains("Moves: 24")
+  expect undone.line(0).contains("6× 3× 5× 4× past the edge")
+  expect undone.style_at(0, 0) == art.ink_only(art.alarm)
+  expect screen_after("{through_the_mat}r") == screen_after("")
 }
 
 test "a look at the map loses nothing, but another place starts afresh" {
