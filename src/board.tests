@@ -3,7 +3,7 @@ import colors { ColorSupport }
 import ./art
 import ./model { Die, Model, Vector }
 import ./places
-import ./screens { Position, Shot, color_of, label_of, many_positions }
+import ./screens { Position, Shot, color_of, label_of, many_cubes, many_positions, many_wins }
 
 // At 80 by 24 a whole place fits inside the border, without scrolling.
 fn is_on_screen(die: Die) -> Bool { 0 <= die.x < 14 and 0 <= die.y < 9 }
@@ -39,7 +39,7 @@ fn marked_panels(shot: Shot) -> List<Int> {
 
 test "each panel is shown where it would land, with a red × if it couldn't" {
   var obstacles = Set<u8>()
-  for position in many_positions().filter(position => not position.model.is_flat) {
+  for position in many_cubes() {
     body = position.model
     expect_landing_marks(position.shot(), body)
     for number, die in body.laid_out() {
@@ -53,19 +53,34 @@ test "each panel is shown where it would land, with a red × if it couldn't" {
   expect obstacles == Set.of("#o=AB:~".bytes)
 }
 
+const screen_sizes: List<(Int, Int)> = [(80, 24), (60, 19), (44, 14), (24, 16), (120, 40)]
+
 test "on any screen, a × shows for just the blocked panels, and exactly when Space is refused" {
-  size = each((80, 24), (60, 19), (44, 14), (24, 16), (120, 40))
-  for position in many_positions().filter(position => not position.model.is_flat) {
+  size = each(screen_sizes)
+  for position in many_cubes() {
     marked = marked_panels(position.shot(size: size))
     expect marked == blocked_if_unfolded(position.model).sorted()
     expect marked.is_empty() == (position.game.refusal_of(:unfold) is none)
   }
 }
 
+test "on any screen, nothing is marked as blocked at the exit, and the border has just the name" {
+  size = each(screen_sizes)
+  wins = many_wins()
+  expect wins.size == places.all.size + 1
+  for position in wins {
+    shot = position.shot(size: size)
+    expect marked_panels(shot).is_empty() and not shot.text.contains("past the edge")
+    expect shot.text.contains("╭ The cutting mat ──")
+    expect not shot.has_style(art.ink_only(art.alarm))
+  }
+}
+
 test "the border is red just when it carries a ×" {
   for position in many_positions() {
     shot = position.shot()
-    is_outside = position.model.laid_out().any((_, die) => not is_on_screen(die))
+    body = position.model
+    is_outside = not body.is_won() and body.laid_out().any((_, die) => not is_on_screen(die))
     expect shot.text_at(0, 0, 58).contains("×") == is_outside
     expect (shot.style_at(0, 0) == art.ink_only(art.alarm)) == is_outside
   }
@@ -143,7 +158,10 @@ test "every other tile is drawn as the map has it, but for open gates and items 
   for position in many_positions() {
     body = position.model
     shot = position.shot()
-    covered = body.laid_out().map((_, die) => (die.x, die.y))
+
+    // At the exit the cube has no landing marks around it.
+    panels = if body.is_won() { body.on_floor() } else { body.laid_out() }
+    covered = panels.map((_, die) => (die.x, die.y))
     for y, row in body.rows {
       for x, symbol in row.bytes {
         if covered.has((x, y)) { continue }
@@ -152,6 +170,7 @@ test "every other tile is drawn as the map has it, but for open gates and items 
         is_gone = symbol is 'x' | 't' | '$' and body.taken.has((x, y))
         expect bottom_of(shot, here)
           == if is_open { "└  ┘" } else if is_gone { "    " } else { lower_half_of(symbol) }
+        expect not top_of(shot, here).bytes.any(byte => byte.is_digit())
         expect (top_of(shot, here) == "╫╫╫╫") == (symbol is 'A' | 'B' and not is_open)
       }
     }

@@ -289,25 +289,29 @@ pub fn Game.is_won(self) -> Bool {
   not @armadillo.is_flat and @room.tile(@armadillo.base.cell) is :exit
 }
 
-// The spots on which a body's panels couldn't lie.
+// The spots on which a body's panels couldn't lie. At the exit they have nowhere left to go.
 pub fn Game.snagged_spots(self, body: Armadillo) -> List<Spot> {
   claim every spot: Spot {
     result.has(spot)
-      == (body.footprint().has(spot) and not can_lie(self, body, body.footprint(), spot))
+      == (not @is_won()
+        and body.footprint().has(spot)
+        and not can_lie(self, body, body.footprint(), spot))
   }
 
-  claim result.is_empty() == can_all_lie(self, body, body.footprint())
+  claim result.is_empty() == (@is_won() or can_all_lie(self, body, body.footprint()))
 
   footprint = body.footprint()
   footprint.filter(spot => @snag(body, footprint, spot) is not none)
 }
 
-// The panels that the screen marks with a × are all that can stop a cube from unfolding.
+// The screen marks no panel with a × at the exit. Anywhere else, those that it marks are all that
+// can stop a cube from unfolding.
 pub proof fn marks_foretell_refusal(game: Game) {
   require not game.armadillo.is_flat
 
   claim if game.refusal_of(:unfold) returns refusal {
-    game.snagged_spots(game.armadillo.unfolded()).is_empty() == (refusal is none)
+    is_at_exit = game.room.tile(game.armadillo.base.cell) is :exit
+    game.snagged_spots(game.armadillo.unfolded()).is_empty() == (is_at_exit or refusal is none)
   }
 }
 

@@ -23,17 +23,30 @@ fn Position.after(self, move: Move) -> Position? {
   Position { game: @game.after(move) catch e { panic("{move.name} is refused: {e}") }, model: next }
 }
 
+fn positions_along(map: Str, script: Str) -> List<Position> {
+  var position = Position.start(map), positions = List<Position>()
+  for move in game.moves(script) {
+    positions.push(position)
+    position = position.after(move) else panic("a walkthrough is refused")
+  }
+
+  positions.push(position)
+  positions
+}
+
+// No walkthrough reaches its exit with tape to spare, or by curling up on it.
+const short_cut = """
+  ..........
+  ..........
+  @tx~$...E.
+  ..........
+  """
+
 // Returns each position along every walkthrough, and along some random games in the model's yard.
 pub fn many_positions() -> List<Position> {
-  var positions = List<Position>(), rng = random.new(1)
+  var positions = positions_along(short_cut, "EEEEEEE U6"), rng = random.new(1)
   for index, place in places.all {
-    var position = Position.start(place.map)
-    for move in game.moves(places.walkthroughs[index]) {
-      positions.push(position)
-      position = position.after(move) else panic("a walkthrough is refused")
-    }
-
-    positions.push(position)
+    positions.append(positions_along(place.map, places.walkthroughs[index]))
   }
 
   for _ in 0..10 {
@@ -45,6 +58,15 @@ pub fn many_positions() -> List<Position> {
   }
 
   positions
+}
+
+pub fn many_wins() -> List<Position> {
+  many_positions().filter(position => position.model.is_won())
+}
+
+// The positions at which a cube still has moves to make.
+pub fn many_cubes() -> List<Position> {
+  many_positions().filter(position => not position.model.is_flat and not position.model.is_won())
 }
 
 // Every character on the screen, with its style.
@@ -78,6 +100,10 @@ pub fn Shot.text_at(self, column: Int, row: Int, width: Int) -> Text {
 pub fn Shot.line(self, row: Int) -> Text { @text_at(0, row, @rows[row].size) }
 
 pub fn Shot.style_at(self, column: Int, row: Int) -> Style { @rows[row][column].1 }
+
+pub fn Shot.has_style(self, wanted: Style) -> Bool {
+  @rows.any(row => row.any(((_, style)) => style == wanted))
+}
 
 pub fn Shot.background_at(self, column: Int, row: Int) -> Rgb? {
   if @style_at(column, row).background is :rgb(red, green, blue) {

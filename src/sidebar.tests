@@ -1,6 +1,6 @@
 // Reads the sidebar back from the screen, at many positions, and compares it with the model.
 import ./model { Model, down }
-import ./screens { Shot, color_of, label_of, many_positions }
+import ./screens { Shot, color_of, label_of, many_cubes, many_positions, many_wins }
 
 // Where the text inside the sidebar's border is, at 80 by 24.
 const left = 60
@@ -9,6 +9,18 @@ const width = 18
 fn line_of(shot: Shot, row: Int) -> Text { shot.text_at(left, row, width).trim() }
 
 fn lines_of(shot: Shot) -> List<Text> { List.filled_by(19, row => line_of(shot, row)) }
+
+fn expect_title(shot: Shot, body: Model) {
+  title = if body.is_won() {
+    "At the exit"
+  } else if body.is_flat {
+    "Laid flat"
+  } else {
+    "Curled up"
+  }
+
+  expect shot.line(0).contains("╭ {title} ─")
+}
 
 fn expect_chip(shot: Shot, column: Int, row: Int, body: Model, number: Int) {
   expect shot.text_at(column, row, 3) == label_of(body, number)
@@ -41,7 +53,7 @@ pub fn expect_shape(shot: Shot, heading: Str, body: Model) {
 }
 
 test "the sidebar shows the bottom panel, and on each side the one that a roll there lands on" {
-  for position in many_positions().filter(position => not position.model.is_flat) {
+  for position in many_cubes() {
     body = position.model
     shot = position.shot()
     expect line_of(shot, 1) == "A roll lands on:"
@@ -59,7 +71,7 @@ test "the sidebar shows the bottom panel, and on each side the one that a roll t
 }
 
 test "the sidebar shows the flat shape, turned as it lies or would lie on the floor" {
-  for position in many_positions() {
+  for position in many_positions().filter(position => not position.model.is_won()) {
     heading = if position.model.is_flat { "Your shape:" } else { "Space unfolds to:" }
     expect_shape(position.shot(), heading, position.model)
   }
@@ -72,10 +84,11 @@ test "the sidebar offers Space just when it works, and Space curls up on the pan
   var outcomes = Set<Bool>()
   for position in many_positions().filter(position => position.model.is_flat) {
     number = position.model.die.number_facing(down)
-    works = position.model.after(:curl_on(Panel.all[number - 1])) is not none
+    curled = position.model.after(:curl_on(Panel.all[number - 1]))
+    works = curled is not none
     expect curling_help_on(position.shot()).contains("Space curls you up on panel {number}.")
       == works
-    expect position.shot(" ").text.contains("Curled up") == works
+    expect_title(position.shot(" "), curled else position.model)
     expect position.shot(" ").text == position.shot("{number}").text
     outcomes.add(works)
   }
@@ -87,24 +100,40 @@ test "the sidebar offers just the numbers that curl the body up" {
   for position in many_positions().filter(position => position.model.is_flat) {
     (_, some(keys)) = curling_help_on(position.shot()).cut_text("press") else panic("no keys")
     for panel in Panel.all {
-      works = position.model.after(:curl_on(panel)) is not none
-      expect keys.contains("{panel.number}") == works
-      expect position.shot("{panel.number}").text.contains("Curled up") == works
+      curled = position.model.after(:curl_on(panel))
+      expect keys.contains("{panel.number}") == (curled is not none)
+      expect_title(position.shot("{panel.number}"), curled else position.model)
     }
   }
 }
 
-test "the sidebar lists the damp panels, the tools and the sequin, and counts the moves" {
-  for position in many_positions() {
-    body = position.model
-    var expected = List<Text>()
-    damp = body.damp.keys().sorted().map(number => "{number}")
-    if not damp.is_empty() { expected.push("Damp: {damp.join(" ")}") }
-    if body.has_scissors { expected.push("8<  Scissors") }
-    if body.tape > 0 { expected.push("(o)_ Tape × {body.tape}") }
-    if body.has_sequin { expected.push("✦   Sequin") }
-    expected.push("Moves: {body.move_count}")
+fn belongings_and_moves(body: Model) -> List<Text> {
+  var lines = List<Text>()
+  damp = body.damp.keys().sorted().map(number => "{number}")
+  if not damp.is_empty() { lines.push("Damp: {damp.join(" ")}") }
+  if body.has_scissors { lines.push("8<  Scissors") }
+  if body.tape > 0 { lines.push("(o)_ Tape × {body.tape}") }
+  if body.has_sequin { lines.push("✦   Sequin") }
+  lines.push("Moves: {body.move_count}")
+  lines
+}
 
-    expect lines_of(position.shot())[13..].filter(line => not line.is_empty()) == expected
+test "the sidebar lists the damp panels, the tools and the sequin, and counts the moves" {
+  for position in many_positions().filter(position => not position.model.is_won()) {
+    expect lines_of(position.shot())[13..].filter(line => not line.is_empty())
+      == belongings_and_moves(position.model)
   }
+}
+
+test "at the exit, the sidebar has only the damp panels, the belongings and the moves" {
+  wins = many_wins()
+  expect wins.any(position => belongings_and_moves(position.model).size == 5)
+  for position in wins {
+    expect lines_of(position.shot())[1..].filter(line => not line.is_empty())
+      == belongings_and_moves(position.model)
+  }
+}
+
+test "the sidebar's title says whether the body is flat, curled up or at the exit" {
+  for position in many_positions() { expect_title(position.shot(), position.model) }
 }
