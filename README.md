@@ -20,7 +20,7 @@ It's best on a color terminal of at least 80 by 24. On a smaller one the room sc
 | `u` or Backspace, `r` | Undo, restart this place |
 | `m`, `?`, `q` | Map, help, quit |
 
-The panels are numbered like a die, and panel 1 is the painted face. While you're a cube, the numbers on the floor show where each panel would land, with a red × on any that can't. If that tile is outside the room or scrolled out of sight, the room's border turns red and carries the ×.
+The panels are numbered like a die, and panel 1 is the painted face. While you're a cube, the numbers on the floor show where each panel would land, with a red × on any that can't. If that tile is outside the room or scrolled out of sight, the room's border turns red and carries the ×. At the exit nothing is marked.
 
 - A panel can hang over a gap if it's dry and hinged to a panel on firm ground.
 - A puddle makes the panel that touches it damp, and a sponge dries it.
@@ -41,7 +41,7 @@ The body:
 The room:
 - No panel that's on the ground is ever in clutter or a shut gate, and at least one is always on firm ground. A panel over a gap is always dry, and hinged to one on firm ground.
 - A cube can always roll or unfold, and a flat body shuffle or curl up, unless a panel would land in clutter, in a shut gate or over a gap where it can't hang, or the painted face in a puddle.
-- The game lists a panel as blocked exactly when it can't land, and unfolding is refused exactly when it lists one. Drawing the × for it is only tested.
+- At the exit the game lists no panel as blocked. Anywhere else it lists one exactly when it can't land, and unfolding is refused exactly when it lists one. Drawing the × for it is only tested.
 - A gate opens exactly when all of its buttons are pressed at once, and no move shuts it again.
 - Each panel picks up the item that it lands on, which is then gone from the floor, and there's no other way to get one.
 - Tape never goes below none, and only a hinge change uses it. No move loses the scissors or a sequin.
@@ -56,7 +56,7 @@ Undo:
 - Winning, reading the maps and which reason a refusal gives. These have examples, and the moves are also compared with a separate model in random games, in all eight places.
 - That every place can be finished with its sequin, by playing each from the keyboard.
 - That each place needs what its hint says it does, such as a sponge, a moved hinge or one shape. A search tries every way through that does without it. For the water jar's circle, it only tries rolling.
-- What the screen says of the body: each ×, the cube's eyes and color, the flat panels, the sidebar and the bench's preview. They're read back and compared with the model, along every place's walkthrough and in random games. That's at 80 by 24, and for the × at four other sizes too.
+- What the screen says of the body: each ×, the cube's eyes and color, the flat panels, the sidebar and the bench's preview, and that the exit has no landing marks. They're read back and compared with the model, along every place's walkthrough and in random games. That's at 80 by 24, and for the × at four other sizes too.
 - That nothing in a place or the help is drawn in the color of its own background, with 16, 256 or all colors.
 - The keys, the messages and the map screen, by examples.
 

@@ -54,7 +54,8 @@ pub fn draw(edit frame: Frame, game: Game, body: Armadillo, mat: Rgb, panels_to_
     }
   }
 
-  spots = body.net()
+  // A cube at the exit has nowhere left to unfold.
+  spots = if game.is_won() { [] } else { body.net() }
   for index, spot in spots {
     sprite = if body.is_flat and index < spots.size - panels_to_open {
       art.panel_sprite(body, spot.panel(), game.tile(spot.cell))

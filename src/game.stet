@@ -300,6 +300,7 @@ pub fn Game.snagged_spots(self, body: Armadillo) -> List<Spot> {
 
   claim result.is_empty() == (@is_won() or can_all_lie(self, body, body.footprint()))
 
+  if @is_won() { return [] }
   footprint = body.footprint()
   footprint.filter(spot => @snag(body, footprint, spot) is not none)
 }

@@ -11,18 +11,31 @@ pub const columns = 22
 const chip_columns = 3
 
 pub fn show(game: Game) {
-  body = game.armadillo
-  title = if body.is_flat { "Laid flat" } else { "Curled up" }
-  ui.panel(title, width: :fixed(columns), padding: (1, 0), () => {
-    if body.is_flat { curling_help(game) } else { rolling_help(body) }
-    ui.separator()
-    ui.label(if body.is_flat { "Your shape:" } else { "Space unfolds to:" })
-    ui.canvas(height: :fixed(5), (edit frame) => draw_net(edit frame, body))
-    ui.separator()
+  ui.panel(title(game), width: :fixed(columns), padding: (1, 0), () => {
+    if not game.is_won() { moving_help(game) }
     belongings(game)
     ui.spacer()
     ui.label("Moves: {game.move_count}")
   })
+}
+
+fn title(game: Game) -> Str {
+  if game.is_won() {
+    "At the exit"
+  } else if game.armadillo.is_flat {
+    "Laid flat"
+  } else {
+    "Curled up"
+  }
+}
+
+fn moving_help(game: Game) {
+  body = game.armadillo
+  if body.is_flat { curling_help(game) } else { rolling_help(body) }
+  ui.separator()
+  ui.label(if body.is_flat { "Your shape:" } else { "Space unfolds to:" })
+  ui.canvas(height: :fixed(5), (edit frame) => draw_net(edit frame, body))
+  ui.separator()
 }
 
 // Compares the flat shape with the one that a hinge change would give, if it gives one.
