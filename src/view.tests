@@ -124,6 +124,16 @@ test "the sidebar doesn't offer to curl up over a gap" {
   expect not screen_after("dw dd", place: 2).contains("Space curls you up")
 }
 
+fn key_bar_of(screen: Str) -> Text { screen.lines()[23] }
+
+test "the key bar says what Space would do, and leaves it out over a gap" {
+  expect key_bar_of(screen_after("", place: 2)).contains("space unfold")
+  expect key_bar_of(screen_after("dw ", place: 2)).contains("space curl up")
+  expect not key_bar_of(screen_after("dw dd", place: 2)).lower_ascii().contains("space")
+  refused = screen_after("dw dd ", place: 2)
+  expect refused.contains("A cube would fall down that gap.") and refused.contains("Moves: 5")
+}
+
 test "undo takes back moves but not refusals, and does nothing at the start" {
   expect screen_after("dddwu") == screen_after("dd")
   expect screen_after("d \x7fuuu") == screen_after("")
