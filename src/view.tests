@@ -5,8 +5,9 @@ import extra/tui { Frame }
 import ./art
 import ./game
 import ./hinges
+import ./model
 import ./places
-import ./screens { Shot }
+import ./screens { Shot, many_positions }
 
 const up = "\x1b[A"
 const down = "\x1b[B"
@@ -132,6 +133,28 @@ test "the key bar says what Space would do, and leaves it out over a gap" {
   expect not key_bar_of(screen_after("dw dd", place: 2)).lower_ascii().contains("space")
   refused = screen_after("dw dd ", place: 2)
   expect refused.contains("A cube would fall down that gap.") and refused.contains("Moves: 5")
+}
+
+test "at any position, the key bar names Space by what the model says that it does" {
+  var offers = Set<Text>()
+  for position in many_positions() {
+    body = position.model
+    base = Panel.all[body.die.number_facing(model.down) - 1]
+    offer: Text = if body.is_won() {
+      "enter go on  "
+    } else if not body.is_flat {
+      "space unfold  h hinges  "
+    } else if body.after(:curl_on(base)) is not none {
+      "space curl up  h hinges  "
+    } else {
+      "h hinges  "
+    }
+
+    expect key_bar_of(position.shot().text) == "{offer}u undo  r restart  m map  ? help  q quit"
+    offers.add(offer)
+  }
+
+  expect offers.size == 4
 }
 
 test "undo takes back moves but not refusals, and does nothing at the start" {
