@@ -56,7 +56,7 @@ Undo:
 - Winning, reading the maps and which reason a refusal gives. These have examples, and the moves are also compared with a separate model in random games, in all eight places.
 - That every place can be finished with its sequin, by playing each from the keyboard.
 - That each place needs what its hint says it does, such as a sponge, a moved hinge or one shape. A search tries every way through that does without it. For the water jar's circle, it only tries rolling.
-- What the screen says of the body: each ×, the cube's eyes and color, the flat panels, the sidebar and the bench's preview, and that the exit has no landing marks. They're read back and compared with the model, along every place's walkthrough and in random games. That's at 80 by 24, and for the × at four other sizes too.
+- What the screen says of the body: each ×, the cube's eyes and color, the flat panels, the sidebar, the key bar and the bench's preview, and that the exit has no landing marks. They're read back and compared with the model, along every place's walkthrough and in random games. That's at 80 by 24, and for the × at four other sizes too.
 - That nothing in a place or the help is drawn in the color of its own background, with 16, 256 or all colors.
 - The keys, the messages and the map screen, by examples.
 

@@ -8,6 +8,7 @@ import ./bench { Bench }
 import ./bench_view
 import ./board
 import ./cube { Panel }
+import ./game { Game }
 import ./grid { Direction }
 import ./help
 import ./messages
@@ -157,12 +158,19 @@ fn is_steered(direction: Direction) -> Bool {
   ui.is_pressed(arrow) or ui.is_pressed(:char(letter))
 }
 
+// What the key bar says of Space. An empty text leaves it out, but the key still answers.
+fn space_help(game: Game) -> Str {
+  body = game.armadillo
+  if not body.is_flat { return "unfold" }
+  if game.refusal_of(:curl_on(body.base.panel())) is none { "curl up" } else { "" }
+}
+
 fn movement_keys(edit app: App) {
   for direction in Direction.all {
     if is_steered(direction) { app.attempt(:go(direction)) }
   }
 
-  if ui.is_pressed(:char(' '), help: "fold") { app.fold_or_unfold() }
+  if ui.is_pressed(:char(' '), help: space_help(app.game)) { app.fold_or_unfold() }
   if ui.is_pressed(:char('h'), help: "hinges") { app.open_bench() }
   for panel in Panel.all {
     if ui.is_pressed(:char(Char(u8('0' + panel.number)))) { app.attempt(:curl_on(panel)) }
