@@ -13,7 +13,7 @@ It's best on a color terminal of at least 80 by 24. On a smaller one the room sc
 
 | Key | What it does |
 |-|-|
-| Arrows, or `w` `a` `s` `d` | Roll as a cube, or shuffle when flat |
+| Arrows, or `w` `a` `s` `d` | Roll as a cube, or shuffle when flat. On the map, up and down or `w` and `s` choose a place |
 | Space | Unfold, or curl up again |
 | `1` to `6` | Curl up on that panel, if it's on firm ground. That's how you cross a gap |
 | `h` | Move a hinge: the arrows choose what to cut and tape, and Enter does it |

@@ -80,4 +80,8 @@ fn place_list(edit app: App) {
     sequin = if app.sequins.has(index) { "✦" } else { " " }
     ui.label(" {mark} {sequin} {places.all[index].name}")
   })
+
+  // These stop at the ends of the list, as its own arrows do.
+  if ui.is_pressed(:char('w')) and app.selected > 0 { app.selected -= 1 }
+  if ui.is_pressed(:char('s')) and app.selected + 1 < count { app.selected += 1 }
 }

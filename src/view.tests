@@ -84,6 +84,23 @@ test "the arrows do the same as the letters" {
   expect screen_after("d") != screen_after("")
 }
 
+test "w and s do the same on the map as the up and down arrows, even where it scrolls" {
+  size = each((80, 24), (50, 10))
+  letters = "wssswwwwsssssssssww"
+  for typed in 0..=letters.size {
+    keys = letters[..typed]
+    arrows = keys.replace("w", up).replace("s", down)
+    expect frame_from_title(keys, size).runs() == frame_from_title(arrows, size).runs()
+    expect screen_from_title("{keys}\r", size) == screen_from_title("{arrows}\r", size)
+  }
+
+  expect screen_from_title("ssw\r").contains("The button tin")
+}
+
+test "w and s leave the map alone while it's asking whether to quit" {
+  expect screen_after("dmqssw{down}n\r") == screen_after("d")
+}
+
 test "Space unfolds and curls up again, and a number curls up on that panel" {
   expect screen_after(" ").contains("╰4─╯╰6─╯╰3─╯")
   expect screen_after("  ") == screen_after("da")
