@@ -9,7 +9,7 @@ There are eight places to get through, each with a sequin to find.
     stet build
     tmp/main
 
-It's best on a color terminal of at least 80 by 24. On a smaller one the room scrolls, and the hint and the sidebar may be cut short or left out.
+It's best on a color terminal of at least 80 by 24. On a smaller one the room scrolls, and the hint and the sidebar may be cut short or left out. Under 80 columns, the help begins with the whole hint.
 
 | Key | What it does |
 |-|-|

@@ -3,6 +3,7 @@ import extra/term_ui as ui
 import extra/tui { Frame, Style }
 import ./art
 import ./grid { Cell }
+import ./places { Place }
 import ./room { Tile }
 
 const keys = """
@@ -30,12 +31,20 @@ const legend: List<Entry> = [
 
 const entry_columns = 36
 
-pub fn show(floor_color: art.Rgb) {
+pub fn show(place: Place, begins_with_hint: Bool) {
   ui.panel("How to play", height: :fill, padding: (1, 0), () => ui.scroll("help", () => {
+    if begins_with_hint {
+      ui.text(place.hint)
+      ui.label("")
+    }
+
     ui.text(keys)
     ui.with_size(height: :fit, (columns, _) => {
       for entries in legend.chunks(max(columns / entry_columns, 1)) {
-        ui.canvas(height: :fixed(3), (edit frame) => draw_entries(edit frame, entries, floor_color))
+        ui.canvas(
+          height: :fixed(3),
+          (edit frame) => draw_entries(edit frame, entries, place.floor_color),
+        )
       }
     })
   }))

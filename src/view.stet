@@ -38,7 +38,7 @@ pub fn show(edit app: App) {
       match app.screen {
         :map => title.show(edit app, rows)
         :playing => play_screen(edit app)
-        :help => help_screen(edit app)
+        :help => help_screen(edit app, columns)
         :moving_hinge(bench) => bench_screen(edit app, bench)
       }
 
@@ -100,8 +100,9 @@ fn room_title(name: Str, unseen: [Panel], columns: Size) -> Text {
   if both.char_count() <= columns - 4 { both } else { marks }
 }
 
-fn help_screen(edit app: App) {
-  help.show(app.place().floor_color)
+// On a narrow screen, the end of the hint doesn't fit below the room.
+fn help_screen(edit app: App, columns: Size) {
+  help.show(app.place(), begins_with_hint: columns < full_columns)
   if ui.is_pressed(:escape, help: "back") or ui.is_pressed(:char('?')) { app.resume() }
 }
 

@@ -264,6 +264,28 @@ test "the help fits on the screen, and closing it goes back to the game" {
   expect screen_after("d?d?") == screen_after("d")
 }
 
+// The words inside the help's border, without its scroll bar, as one line.
+fn help_words(screen: Str) -> Text {
+  inside = screen.lines().filter(line => line.contains("│")).join(" ")
+  inside.replace("│", " ").replace("┃", " ").words().list().join(" ")
+}
+
+test "at 50 by 16 the help begins with the whole hint, and still scrolls to its end" {
+  top = help_words(screen_after("?", place: 1, size: (50, 16)))
+  expect top.starts_with("The face that you stop on")
+  expect top.contains("press a panel's number to curl up on it.")
+  expect not top.contains("Reach it as a cube.")
+  expect screen_after("?{down.repeat(50)}", place: 1, size: (50, 16))
+    .contains("Reach it as a cube.")
+}
+
+test "the help begins with the place's whole hint just when there are under 80 columns" {
+  place = each(0..places.all.size)
+  size = each((24, 24), (50, 16), (79, 24), (80, 16), (80, 24), (81, 24), (120, 40))
+  opening = if size.0 < 80 { "{places.all[place].hint} arrows" } else { "arrows" }
+  expect help_words(screen_after("?", place, size)).starts_with(opening)
+}
+
 test "the panels open one at a time" {
   var app = App.new(), session = ui.Session.new((80, 24))
   session.send_keys("\r ")
