@@ -2,7 +2,7 @@
 
 A puzzle game for the terminal. You're six cardboard panels, loose in a craft room. Curl into a cube to roll through narrow passages, and unfold to bridge gaps and press several buttons together. The face that you stop on decides how you unfold. Find scissors and tape to move your hinges, and keep your painted face out of the puddles.
 
-There are eight places to get through, each with a sequin to find.
+There are eight places to get through, each with a sequin to find. Each keeps your unfinished game until you quit, so you can try another and come back.
 
 ## Playing
 

@@ -6,6 +6,9 @@ import ./places { Place }
 
 pub type Screen = map | playing | help | moving_hinge(Bench)
 
+// A game, with all that can be undone in it.
+data Progress { game: Game, history: List<Frozen<Game>> = [] }
+
 pub type App {
   pub readonly screen: Screen = :map,
   // The position in `places.all` of the place that's being played, and of the map's cursor.
@@ -17,6 +20,8 @@ pub type App {
   pub readonly game: Game,
   // The game as it was before each move that can be undone, oldest first.
   history: List<Frozen<Game>> = [],
+  // The unfinished games in the other places. They're frozen, as the app is copied at every key.
+  kept: Map<Size, Frozen<Progress>> = Map(),
   // Why the last key did nothing.
   pub readonly refusal: Refusal? = none,
   pub is_confirming_quit: Bool = false,
@@ -24,7 +29,7 @@ pub type App {
   pub readonly panels_to_open: Size = 0,
 }
   // Whatever changes the game can be undone, apart from entering a place.
-  claim every method except [undo, enter_selected, move_on, start_place] {
+  claim every method except [undo, enter_selected, move_on, enter] {
     (@game == old @game and @history == old @history)
       or @history == old @history + [Frozen.of(old @game)]
   }
@@ -33,7 +38,10 @@ pub fn App.new() -> App { App { game: Game.start(places.all[0].room()) } }
 
 pub fn App.place(self) -> read Place { places.all[@place_index] }
 
-pub fn App.has_progress(self) -> Bool { not @history.is_empty() or not @finished.is_empty() }
+pub fn App.has_progress(self) -> Bool {
+  can_undo = not @history.is_empty() or @kept.any((_, left) => not left.history.is_empty())
+  can_undo or not @finished.is_empty()
+}
 
 pub fn App.open_map(edit self) { (@screen, @selected) = (:map, @place_index) }
 
@@ -43,7 +51,7 @@ pub fn App.enter_selected(edit self) {
     @game == old @game and @history == old @history
   }
 
-  if @selected != @place_index or @game.is_won() { @start_place(@selected) }
+  if @selected != @place_index or @game.is_won() { @enter(@selected) }
   @screen = :playing
 }
 
@@ -51,14 +59,19 @@ pub fn App.enter_selected(edit self) {
 pub fn App.move_on(edit self) {
   proved require @game.is_won()
 
-  if @place_index + 1 < places.all.size { @start_place(@place_index + 1) } else { @open_map() }
+  if @place_index + 1 < places.all.size { @enter(@place_index + 1) } else { @open_map() }
 }
 
-fn App.start_place(edit self, index: Size) {
-  @place_index = index
-  @game = Game.start(@place().room())
-  @history.clear()
-  @refusal = none
+// Keeps this game unless it's at the exit, and takes up any that was left in that place.
+fn App.enter(edit self, index: Size) {
+  if not @game.is_won() {
+    @kept[@place_index] = Frozen.of(Progress { game: @game, history: @history })
+  }
+
+  next = @kept.swap_remove(index)?.value
+    else Progress { game: Game.start(places.all[index].room()) }
+  (@place_index, @game, @history) = (index, next.game, next.history)
+  (@refusal, @panels_to_open) = (none, 0)
 }
 
 // The game as it was before the last move, unless there's been none since the start.

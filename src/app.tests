@@ -99,3 +99,71 @@ test "moves, restarts and undos in any order agree with a stack of models" (seed
     expect_same(app.game, model)
   }
 }
+
+// Each place as a stack of models, with the one that's being played on top.
+type CraftRoom { stacks: List<List<Model>>, here: Size = 0, finished: Set<Size> = Set() }
+
+fn CraftRoom.top(self) -> Model { @stacks[@here].last() else panic("a stack is empty") }
+
+fn CraftRoom.go_to(edit self, index: Size) {
+  if @top().is_won() { @stacks[@here].truncate(1) }
+  @here = index
+}
+
+fn CraftRoom.attempt(edit self, move: Move) {
+  if @top().after(move) is some(next) { @stacks[@here].push(next) }
+  if @top().is_won() { @finished.add(@here) }
+}
+
+// Does one thing in both. Random moves seldom reach an exit, so that may be a whole walkthrough.
+fn wander(edit rng: random.Rng, edit app: App, edit craft_room: CraftRoom) {
+  here = craft_room.here
+  move_count = craft_room.top().move_count
+  match rng.below(10) {
+    0 | 1 | 2 => {
+      index = rng.below(places.all.size)
+      app.open_map()
+      app.selected = index
+      app.enter_selected()
+      craft_room.go_to(index)
+    }
+    3 => {
+      app.restart()
+      if move_count > 0 {
+        craft_room.stacks[here].push(Model.start(places.all[here].map))
+      }
+    }
+    4 | 5 => {
+      app.undo()
+      if craft_room.stacks[here].size > 1 { _ = craft_room.stacks[here].pop() }
+    }
+    6 if move_count == 0 => for move in game.moves(places.walkthroughs[here]) {
+      app.attempt(move)
+      craft_room.attempt(move)
+    }
+    _ if app.game.is_won() => {
+      app.move_on()
+      if here + 1 < places.all.size { craft_room.go_to(here + 1) }
+    }
+    else => {
+      move = random_move(edit rng)
+      app.attempt(move)
+      craft_room.attempt(move)
+    }
+  }
+}
+
+test "play in all the places, in any order, agrees with a stack of models for each" (seed: u64) {
+  var app = App.new(), rng = random.new(seed)
+  var craft_room = CraftRoom { stacks: places.all.map(place => [Model.start(place.map)]) }
+  for _ in 0..100 {
+    was_in = craft_room.here
+    wander(edit rng, edit app, edit craft_room)
+    expect_same(app.game, craft_room.top())
+    expect app.place_index == craft_room.here and app.finished == craft_room.finished
+    expect app.history.size == craft_room.stacks[craft_room.here].size - 1
+    expect craft_room.here == was_in or app.refusal is none
+    expect app.has_progress()
+      == (not craft_room.finished.is_empty() or craft_room.stacks.any(stack => stack.size > 1))
+  }
+}

@@ -19,6 +19,14 @@ test "q quits, and the terminal is put back" {
   expect Stdout.out.contains("Curled")
 }
 
+test "q doesn't ask if places have only been looked at" {
+  run_as_written()
+  Stdin.after(1s, "\rms\r")
+  Stdin.after(2s, "q")
+  expect main() == 0
+  expect Stdout.out.contains("╭ The button tin") and not Stdout.out.contains("Leave")
+}
+
 test "Ctrl-C isn't a success" {
   run_as_written()
   Stdin.after(1s, "\x03")

@@ -216,10 +216,56 @@ test "undo or restart brings the marks back after a win" {
   expect screen_after("{through_the_mat}r") == screen_after("")
 }
 
-test "a look at the map loses nothing, but another place starts afresh" {
+test "a look at the map loses nothing, and a place that's new or left at its exit starts afresh" {
   expect screen_after("ddm\r") == screen_after("dd")
   expect screen_after("ddm{down}\ru") == screen_after("", place: 1)
   expect screen_after("{keys_through(0)}m\r") == screen_after("")
+}
+
+fn expect_screen(keys: Str, wanted: [Str]) {
+  screen = screen_from_title(keys)
+  for text in wanted { expect screen.contains(text) }
+}
+
+test "each place keeps its game and its undo history" {
+  expect_screen("\rsd ms\r", ["The button tin", "Moves: 0 "])
+  back = "\rsd ms\rwmw\r"
+  expect_screen(back, ["The cutting mat", "Laid flat", "Moves: 3 "])
+  expect_screen("{back}u", ["The cutting mat", "Curled up", "Moves: 2 "])
+  expect_screen("{back}ums\r", ["The button tin", "Moves: 1 "])
+  expect_screen("{back}ums\ru", ["The button tin", "Moves: 0 "])
+}
+
+test "going on from an exit takes up the next place's game, and the finished one begins afresh" {
+  gone_on = "s\rwmw\r{through_the_mat}\r"
+  expect_screen(gone_on, ["The button tin", "Moves: 1 "])
+  expect_screen("{gone_on}m", ["✓   The cutting mat"])
+  expect_screen("{gone_on}mw\r", ["The cutting mat", "Moves: 0 ", "╫╫╫╫"])
+  expect screen_from_title("{gone_on}mw\ru") == screen_from_title("{gone_on}mw\r")
+}
+
+test "a restart that can be undone is kept too, and q asks about it from another place" {
+  away = "\rsd rms\r"
+  expect_screen("{away}q", ["Leave the craft room?"])
+  expect_screen("{away}qnmw\r", ["The cutting mat", "Moves: 0 "])
+  expect_screen("{away}qnmw\ru", ["The cutting mat", "Laid flat", "Moves: 3 "])
+}
+
+test "a finished place's game is kept if the cube has left the exit again" {
+  expect screen_after("{through_the_mat}ums\rmw\r") == screen_after("{through_the_mat}u")
+  expect screen_after("{through_the_mat}rms\rmw\ru") == screen_after(through_the_mat)
+}
+
+test "a refusal stays through a look at the map, but doesn't follow to another place or back" {
+  expect screen_after("hm\r") == screen_after("h")
+  expect screen_after("hms\r") == screen_after("", place: 1)
+  expect screen_after("hms\rhmw\r") == screen_after("")
+}
+
+test "a body that was left flat isn't drawn opening because another place's just has" {
+  var app = App.new(), session = ui.Session.new((80, 24))
+  session.send_keys("\r ms\r mw\r")
+  expect render(edit session, edit app).text() == screen_after(" ")
 }
 
 test "every hint fits on the screen" {
