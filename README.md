@@ -49,16 +49,21 @@ The room:
 Undo:
 - A refused move leaves the game as it was, and undo restores it exactly as it was before the last move.
 - A restart puts the place back as it began. It can be undone, as can every other change to the game but entering a place and undo itself.
-- Going back from the map to the place that you're in keeps your game and its undo history, unless you're at its exit.
+
+Going from place to place:
+- Entering a place, from the map or from the exit before it, gives back the unfinished game that you left there, with its whole undo history. A place that's new, or that you left at its exit, begins afresh with nothing to undo.
+- Nothing that you do in one place changes the unfinished game of another, and no refusal follows you there.
+- A place and its sequin never lose their ticks.
+- The game reports progress to lose exactly when a place is finished or has something to undo. That `q` then asks first is only tested.
 
 ## What's only tested
 - That no two panels overlap, and that the flat shape folds back up into the same cube. All 384 ways to hinge a cube, in all 24 poses, are checked against a model that folds the flat shape up in space.
-- Winning, reading the maps and which reason a refusal gives. These have examples, and the moves are also compared with a separate model in random games, in all eight places.
+- What counts as a win, earning a tick, reading the maps and which reason a refusal gives. These have examples, and the moves are also compared with a separate model in random games, in all eight places.
 - That every place can be finished with its sequin, by playing each from the keyboard.
 - That each place needs what its hint says it does, such as a sponge, a moved hinge or one shape. A search tries every way through that does without it. For the water jar's circle, it only tries rolling.
 - What the screen says of the body: each ×, the cube's eyes and color, the flat panels, the sidebar, the key bar and the bench's preview, and that the exit has no landing marks. They're read back and compared with the model, along every place's walkthrough and in random games. That's at 80 by 24, and for the × at four other sizes too.
 - That nothing in a place or the help is drawn in the color of its own background, with 16, 256 or all colors.
-- The keys, the messages and the map screen, by examples.
+- The keys, the messages, the help and the map screen, by examples.
 
 ## What's checked as it runs
 A place's map is checked as it's entered, and a bad one causes a panic.

@@ -33,23 +33,59 @@ pub type App {
     (@game == old @game and @history == old @history)
       or @history == old @history + [Frozen.of(old @game)]
   }
+  // A place has only one game.
+  claim not @kept.has(@place_index)
+  // Nothing that's done in one place changes another.
+  claim every method except [enter_selected, move_on, enter] {
+    @place_index == old @place_index and @kept == old @kept
+  }
+  // No tick is ever lost.
+  claim every method {
+    @finished.has_all(old @finished) and @sequins.has_all(old @sequins)
+  }
+
+// A game whose cube is at the exit doesn't count, and nor does a place that hasn't been entered.
+spec fn App.unfinished_in(self, index: Size) -> Progress? {
+  if index != @place_index { return @kept.get(index)?.value }
+  if @game.is_won() { none } else { Progress { game: @game, history: @history } }
+}
+
+// No other place loses, changes or gains an unfinished game, not even the one that's been left.
+spec fn leaves_other_places(before: App, after: App) -> Bool {
+  every index: Size {
+    index == after.place_index or after.unfinished_in(index) == before.unfinished_in(index)
+  }
+}
+
+// The place that's been entered has the unfinished game that it had before, or else a new one.
+spec fn is_as_left(before: App, after: App) -> Bool {
+  match before.unfinished_in(after.place_index) {
+    some(left) => after.game == left.game and after.history == left.history
+    none => after.game == Game.start(after.place().room()) and after.history.is_empty()
+  }
+}
 
 pub fn App.new() -> App { App { game: Game.start(places.all[0].room()) } }
 
 pub fn App.place(self) -> read Place { places.all[@place_index] }
 
 pub fn App.has_progress(self) -> Bool {
+  claim result
+    == (not @finished.is_empty() or not @history.is_empty() or any index: Size {
+      @unfinished_in(index) is some(left) and not left.history.is_empty()
+    })
+
   can_undo = not @history.is_empty() or @kept.any((_, left) => not left.history.is_empty())
   can_undo or not @finished.is_empty()
 }
 
 pub fn App.open_map(edit self) { (@screen, @selected) = (:map, @place_index) }
 
-// A look at the map doesn't lose the player's progress in the place that they were in.
 pub fn App.enter_selected(edit self) {
-  claim if old @selected == old @place_index and not (old @game).is_won() {
-    @game == old @game and @history == old @history
-  }
+  // Even the place that the player was in is as they left it, so a look at the map loses nothing.
+  claim @place_index == old @selected and is_as_left(old self, self)
+  claim leaves_other_places(old self, self)
+  claim @place_index == old @place_index or @refusal is none
 
   if @selected != @place_index or @game.is_won() { @enter(@selected) }
   @screen = :playing
@@ -58,6 +94,14 @@ pub fn App.enter_selected(edit self) {
 // Goes through the exit to the next place, or to the map after the last one.
 pub fn App.move_on(edit self) {
   proved require @game.is_won()
+
+  claim if old @place_index + 1 < places.all.size {
+    @place_index == old @place_index + 1 and is_as_left(old self, self) and @refusal is none
+  } else {
+    @place_index == old @place_index and @game == old @game and @history == old @history
+  }
+
+  claim leaves_other_places(old self, self)
 
   if @place_index + 1 < places.all.size { @enter(@place_index + 1) } else { @open_map() }
 }
