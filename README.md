@@ -41,7 +41,7 @@ The body:
 The room:
 - No panel that's on the ground is ever in clutter or a shut gate, and at least one is always on firm ground. A panel over a gap is always dry, and hinged to one on firm ground.
 - A cube can always roll or unfold, and a flat body shuffle or curl up, unless a panel would land in clutter, in a shut gate or over a gap where it can't hang, or the painted face in a puddle.
-- At the exit the game lists no panel as blocked. Anywhere else it lists one exactly when it can't land, and unfolding is refused exactly when it lists one. Drawing the × for it is only tested.
+- At the exit the game lists no panel as blocked. Anywhere else a panel is listed exactly when it can't land, and unfolding is refused exactly when one is listed. Drawing the × for it is only tested.
 - A gate opens exactly when all of its buttons are pressed at once, and no move shuts it again.
 - Each panel picks up the item that it lands on, which is then gone from the floor, and there's no other way to get one.
 - Tape never goes below none, and only a hinge change uses it. No move loses the scissors or a sequin.
