@@ -13,6 +13,9 @@
 10. What the screen says of my body is true, and it only offers ways to curl up that work. At the exit nothing is marked as blocked. Anywhere else, while I'm a cube, a panel has a × exactly when I can't unfold.
 11. Every tile and panel can be seen, however few colors my terminal has.
 12. Going to another place never loses or changes an unfinished game or its undo history, and nothing that I do in one place changes another.
+13. A move that a nudge names is never refused, and following the nudges gets me out in exactly the number of moves that I was told. No way is shorter.
+14. I'm told that there's no way out exactly when there is none.
+15. Asking for a nudge never changes my game, my undo history or my ticks.
 
 ## Other rules
 - The craft room is a series of places, all open from the start. Nothing is saved when the program ends.
@@ -28,7 +31,7 @@
 - A gate has to be open before a panel moves into it, so one move can't both open it and enter it.
 - A damp panel can be cut loose, and can hold up a dry one that's over a gap.
 - If the screen is too narrow for both, the ×s on the room's border take the place of its name.
-- Wasting tape can leave a place with no way out, and the game doesn't say so. Undo and restart always work, and a restart can itself be undone.
+- Wasting tape can leave a place with no way out, and the game only says so if it's asked. Undo and restart always work, and a restart can itself be undone.
 - Until the program ends, entering a place gives back the game that was left there, with its whole undo history. That goes for choosing it on the map, and for going on from the exit before it.
 - A place that was left with the cube at its exit begins afresh, with nothing to undo, even if it's entered again straight from the map.
 - No refusal follows the player from one place to another.
@@ -36,3 +39,11 @@
 - Under 80 columns, the help begins with the place's whole hint.
 - A finished place and its sequin stay ticked on the map until the program ends, even if the last move is undone.
 - Quitting asks first if any place is finished or has something to undo. Ctrl-C doesn't ask, and exits with 130.
+- `n` gives the fewest moves to the exit, counted as "Moves" counts them, and `N` the fewest with the sequin, whether or not it's carried yet. The same key again names the first move, and further presses keep it there. Changing keys begins again with the count.
+- Where moves tie, a nudge names the first of up, right, down, left, unfold, curling up on panels 1 to 6, and hinge changes in the bench's order, by cut and then by tape.
+- With no way out, a nudge gives the fewest presses of `u` that reach a position with one, and further presses keep that there.
+- An answer takes the place of the message under the room, and a refusal that it replaces doesn't come back. It goes at a move, a refusal, undo or restart, and when the bench, the map or the help opens. It stays through the question of whether to quit, where `n` only means stay.
+- `n` and `N` do nothing at the exit, on the bench, on the map or in the help. The key bar has "n nudge" wherever `n` asks, and is one line at 80 columns. The help fits 80 by 24.
+- While a hinge change is named, the bench opens with it chosen. At any other time it opens with the first cut and the first tape.
+- A win gives par, the fewest moves from the place's start, or the fewest with the sequin if that's carried. One move is "1 move", there and in a nudge.
+- An answer comes within a second in the first seven places, and within three in the last, however long the game. Keys typed meanwhile aren't lost, and nothing else waits for a search.
