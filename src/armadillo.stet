@@ -25,8 +25,6 @@ pub fn Armadillo.footprint(self) -> List<Spot> {
   if @is_flat { @net() } else { [@base] }
 }
 
-pub fn Armadillo.covers(self, cell: Cell) -> Bool { @footprint().any(spot => spot.cell == cell) }
-
 // A cube rolls, and a flat body shuffles along without turning.
 pub fn Armadillo.moved(self, direction: Direction) -> Armadillo {
   shuffled = Spot { ..@base, cell: @base.cell.step(direction) }

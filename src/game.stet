@@ -360,7 +360,7 @@ fn Game.landed(self, body: Armadillo) -> Game {
     ..self,
     armadillo: Armadillo { ..body, damp: damp_panels(@room, footprint, @armadillo.damp) },
     open_gates: Shape.all.filter(
-      shape => @open_gates.has(shape) or presses_all(@room, body, shape)
+      shape => @open_gates.has(shape) or presses_all(@room, footprint, shape)
     ),
     emptied: @emptied_after(footprint),
     move_count: @move_count + 1,
@@ -383,11 +383,12 @@ fn Game.emptied_after(self, footprint: [Spot]) -> List<Cell> {
   @emptied + footprint.filter(spot => @tile(spot.cell) is :item(_)).map(spot => spot.cell)
 }
 
-fn presses_all(room: Room, body: Armadillo, shape: Shape) -> Bool {
-  claim result == are_pressed(room, body.footprint(), shape)
+fn presses_all(room: Room, footprint: [Spot], shape: Shape) -> Bool {
+  claim result == are_pressed(room, footprint, shape)
 
-  buttons = room.cells_with(:button(shape))
-  not buttons.is_empty() and buttons.all(cell => body.covers(cell))
+  // Few moves touch a button, so the others are spared a look through the whole room.
+  footprint.any(spot => room.tile(spot.cell) == :button(shape))
+    and room.cells_with(:button(shape)).all(cell => footprint.any(spot => spot.cell == cell))
 }
 
 fn damp_panels(room: Room, footprint: [Spot], were_damp: [Panel]) -> List<Panel> {
