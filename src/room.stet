@@ -84,6 +84,11 @@ pub fn Room.cells_with(self, wanted: Tile) -> List<Cell> {
   cells
 }
 
+pub fn Room.without_puddles(self) -> Room {
+  rows = @rows.map(row => row.map(tile => if tile is :puddle { Tile.floor } else { tile }))
+  Room { ..self, rows }
+}
+
 // There's clutter all around the edge of a room.
 pub fn Room.tile(self, cell: Cell) -> Tile { @rows.get(cell.y)?.get(cell.x) else :clutter(:books) }
 
