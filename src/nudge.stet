@@ -1,0 +1,30 @@
+// What to tell a player who asks for the way out.
+import ./chart { Chart, moves_to_try }
+import ./game { Game, Move }
+import ./needs { Goal }
+
+pub type Advice = way_out(move_count: Size, first: Move) | dead_end(undo_count: Size)
+
+// `history` has the game before each move that can be undone, oldest first.
+pub fn advice(chart: Chart, game: Game, history: [Frozen<Game>], goal: Goal) -> Advice {
+  require not game.is_won()
+
+  move_count =
+    chart.fewest_moves(game, goal) else return :dead_end(undos_to_a_way_out(chart, history, goal))
+  :way_out(move_count, first_move(chart, game, goal, move_count))
+}
+
+fn first_move(chart: Chart, game: Game, goal: Goal, move_count: Size) -> Move {
+  for move in moves_to_try(game) {
+    next = game.after(move) catch _ { continue }
+    if chart.fewest_moves(next, goal) == move_count - 1 { return move }
+  }
+
+  panic("a way out begins with a move")
+}
+
+fn undos_to_a_way_out(chart: Chart, history: [Frozen<Game>], goal: Goal) -> Size {
+  at = history.find_last_where(earlier => chart.fewest_moves(earlier, goal) is not none)
+    else panic("every place can be finished from its start, with its sequin")
+  history.size - at
+}
