@@ -1,7 +1,10 @@
 // What the player is doing, and what they can do next. This module knows nothing of the screen.
 import ./bench { Bench }
+import ./chart { Chart }
 import ./game { Game, Move, Refusal }
 import ./grid { Direction }
+import ./needs { Goal }
+import ./nudge { Nudge }
 import ./places { Place }
 
 pub type Screen = map | playing | help | moving_hinge(Bench)
@@ -24,6 +27,10 @@ pub type App {
   kept: Map<Size, Frozen<Progress>> = Map(),
   // Why the last key did nothing.
   pub readonly refusal: Refusal? = none,
+  pub readonly nudge: Nudge? = none,
+  // The chart of the last place in which a nudge was asked for, since one can take a second to
+  // make.
+  chart: Frozen<Chart>? = none,
   pub is_confirming_quit: Bool = false,
   // Unfolding is drawn a panel at a time. The rules and the keys don't wait for it.
   pub readonly panels_to_open: Size = 0,
@@ -79,7 +86,7 @@ pub fn App.has_progress(self) -> Bool {
   can_undo or not @finished.is_empty()
 }
 
-pub fn App.open_map(edit self) { (@screen, @selected) = (:map, @place_index) }
+pub fn App.open_map(edit self) { (@screen, @selected, @nudge) = (:map, @place_index, none) }
 
 pub fn App.enter_selected(edit self) {
   // Even the place that the player was in is as they left it, so a look at the map loses nothing.
@@ -115,7 +122,7 @@ fn App.enter(edit self, index: Size) {
   next = @kept.swap_remove(index)?.value
     else Progress { game: Game.start(places.all[index].room()) }
   (@place_index, @game, @history) = (index, next.game, next.history)
-  (@refusal, @panels_to_open) = (none, 0)
+  (@refusal, @nudge, @panels_to_open) = (none, none, 0)
 }
 
 // The game as it was before the last move, unless there's been none since the start.
@@ -133,6 +140,7 @@ pub fn App.attempt(edit self, move: Move) {
 
   claim @refusal == (old @game).refusal_of(move)
 
+  @nudge = none
   next = @game.after(move) catch refusal {
     @refusal = refusal
     return
@@ -154,6 +162,7 @@ pub fn App.restart(edit self) {
     @game == Game.start(old @game.room) and @history == old @history + [Frozen.of(old @game)]
   }
 
+  @nudge = none
   if @game.move_count > 0 { @advance_to(Game.start(@game.room)) }
 }
 
@@ -174,7 +183,26 @@ pub fn App.undo(edit self) {
   }
 
   if @history.pop() is some(before) { @game = before.value }
-  @refusal = none
+  (@refusal, @nudge) = (none, none)
+}
+
+// Gives the count of moves to a goal, or the next move if that count is already on the screen.
+pub fn App.ask(edit self, goal: Goal) {
+  require @screen is :playing and not @game.is_won()
+
+  if edit @nudge is some(shown) and shown.goal == goal {
+    shown.is_repeated = true
+    return
+  }
+
+  chart = if @chart is some(last) and last.room == @game.room {
+    last
+  } else {
+    Frozen.of(Chart.of(@game.room))
+  }
+
+  @nudge = Nudge { goal, advice: nudge.advice(chart, @game, @history, goal) }
+  (@chart, @refusal) = (chart, none)
 }
 
 // Unfolds a cube, or curls a flat body up again on the panel that it unfolded from.
@@ -184,7 +212,7 @@ pub fn App.fold_or_unfold(edit self) {
 }
 
 pub fn App.open_bench(edit self) {
-  @refusal = @game.hinge_work_refusal()
+  (@refusal, @nudge) = (@game.hinge_work_refusal(), none)
   if @refusal is none { @screen = :moving_hinge(Bench.new(@game.armadillo.hinges)) }
 }
 
@@ -199,7 +227,7 @@ pub fn App.confirm_bench(edit self) {
   if @refusal is none { @resume() }
 }
 
-pub fn App.open_help(edit self) { @screen = :help }
+pub fn App.open_help(edit self) { (@screen, @nudge) = (:help, none) }
 
 // Goes back to the game from the bench or the help.
 pub fn App.resume(edit self) { (@screen, @refusal) = (:playing, none) }

@@ -11,6 +11,7 @@ const keys = """
   space            Unfold, or curl up again.
   1 to 6           Curl up on that panel, unless it's over a gap.
   h                Cut one hinge and tape on another.
+  n  N             Ask the way out (N: with the sequin). Twice names a move.
   u  r  m          Undo, restart this place, or go to the map.
   """
 

@@ -1,5 +1,8 @@
 // What the game says to the player.
-import ./game { Game, Refusal, Snag }
+import ./game { Game, Move, Refusal, Snag }
+import ./grid { Direction }
+import ./needs { Goal }
+import ./nudge { Nudge }
 import ./room { Item, Shape }
 
 pub fn explain(refusal: Refusal) -> Text {
@@ -62,6 +65,42 @@ table discovery(item: Item) -> Str {
   :scissors => "You found the scissors!"
   :tape     => "You found a strip of tape, enough for one hinge."
   :sequin   => "A sequin! Carry it to the exit to keep it."
+}
+
+pub table key_for(goal: Goal) -> Char {
+  :out             => 'n'
+  :out_with_sequin => 'N'
+}
+
+pub fn answer(shown: Nudge, game: Game) -> Text {
+  if shown.named_move() is some(move) { return "Next: {instruction(move, game)}" }
+  out = if shown.goal is :out_with_sequin { "out with the sequin" } else { "out" }
+  match shown.advice {
+    :way_out(move_count, _) => "You can be {out} in {moves(move_count)}. Press {key_for(shown.goal)} again for the next move."
+    :dead_end(undo_count) =>
+      "There's no way {out} from here. Undo {moves(undo_count)} to get back on track."
+  }
+}
+
+fn instruction(move: Move, game: Game) -> Text {
+  match move {
+    :go(direction) if game.armadillo.is_flat => "shuffle {on_screen(direction)}."
+    :go(direction) => "roll {on_screen(direction)}."
+    :unfold => "unfold."
+    :curl_on(panel) => "curl up on panel {panel.number}."
+    :move_hinge(cut, taped) => "cut {cut} and tape {taped}. Press h."
+  }
+}
+
+table on_screen(direction: Direction) -> Str {
+  :north => "up"
+  :east  => "right"
+  :south => "down"
+  :west  => "left"
+}
+
+fn moves(count: Size) -> Text {
+  if count == 1 { "1 move" } else { "{count} moves" }
 }
 
 pub fn victory(game: Game) -> Text {

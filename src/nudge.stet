@@ -5,6 +5,13 @@ import ./needs { Goal }
 
 pub type Advice = way_out(move_count: Size, first: Move) | dead_end(undo_count: Size)
 
+// An answer that's on the screen. It only gives the count until it's asked for again.
+pub data Nudge { goal: Goal, advice: Advice, is_repeated: Bool = false }
+
+pub fn Nudge.named_move(self) -> Move? {
+  if @is_repeated and @advice is :way_out(_, first) { first } else { none }
+}
+
 // `history` has the game before each move that can be undone, oldest first.
 pub fn advice(chart: Chart, game: Game, history: [Frozen<Game>], goal: Goal) -> Advice {
   require not game.is_won()

@@ -131,6 +131,7 @@ fn play_screen(edit app: App) {
   )
   if not app.game.is_won() {
     movement_keys(edit app)
+    nudge_keys(edit app)
   } else if ui.is_pressed(:enter, help: "go on") {
     app.move_on()
   }
@@ -143,7 +144,9 @@ fn play_screen(edit app: App) {
 
 fn message(app: App) {
   news = if app.previous_game() is some(before) { messages.news(before, app.game) } else { [] }
-  if app.refusal is some(refusal) {
+  if app.nudge is some(nudge) {
+    ui.text(messages.answer(nudge, app.game), style: Style { color: :cyan, bold: true })
+  } else if app.refusal is some(refusal) {
     ui.text(messages.explain(refusal), style: Style { color: :red, bold: true })
   } else if app.game.is_won() {
     ui.text(messages.victory(app.game), style: Style { color: :green, bold: true })
@@ -176,4 +179,9 @@ fn movement_keys(edit app: App) {
   for panel in Panel.all {
     if ui.is_pressed(:char(Char(u8('0' + panel.number)))) { app.attempt(:curl_on(panel)) }
   }
+}
+
+fn nudge_keys(edit app: App) {
+  if ui.is_pressed(:char(messages.key_for(:out)), help: "nudge") { app.ask(:out) }
+  if ui.is_pressed(:char(messages.key_for(:out_with_sequin))) { app.ask(:out_with_sequin) }
 }

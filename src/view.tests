@@ -160,11 +160,11 @@ test "at any position, the key bar names Space by what the model says that it do
     offer: Text = if body.is_won() {
       "enter go on  "
     } else if not body.is_flat {
-      "space unfold  h hinges  "
+      "space unfold  h hinges  n nudge  "
     } else if body.after(:curl_on(base)) is not none {
-      "space curl up  h hinges  "
+      "space curl up  h hinges  n nudge  "
     } else {
-      "h hinges  "
+      "h hinges  n nudge  "
     }
 
     expect key_bar_of(position.shot().text) == "{offer}u undo  r restart  m map  ? help  q quit"
@@ -391,4 +391,135 @@ test "all that's drawn in a place or its help can be seen, however few colors th
     expect Shot.in_palette(render(edit session, edit app), palette).invisible() == ""
     session.advance(time_per_panel)
   }
+}
+
+// What's said below the room, as one line.
+fn message_of(screen: Str) -> Text { screen.lines()[20..23].join(" ").words().list().join(" ") }
+
+fn said_after(keys: Str, place: Size = 0) -> Text { message_of(screen_after(keys, place)) }
+
+fn count_of(moves: Str) -> Text {
+  "You can be out in {moves}. Press n again for the next move."
+}
+
+fn sequin_count_of(moves: Str) -> Text {
+  "You can be out with the sequin in {moves}. Press N again for the next move."
+}
+
+test "n gives the count, then the next move, and isn't a move itself" {
+  expect said_after("n") == "You can be out in 25 moves. Press n again for the next move."
+  expect said_after("nn") == "Next: roll down." and screen_after("nnn") == screen_after("nn")
+  expect screen_after("nnn").contains("Moves: 0 ")
+  expect screen_after("dnnNNu") == screen_after("")
+
+  var app = App.new(), session = ui.Session.new((80, 24))
+  session.send_keys("\rnnnq")
+  _ = render(edit session, edit app)
+  expect session.has_quit()
+}
+
+// The key that does what a nudge says, unless that's a hinge change.
+fn key_obeying(said: Str) -> Text {
+  match said.trim_suffix(".").words().list() {
+    ["Next:", "roll" | "shuffle", "up"] => "w"
+    ["Next:", "roll" | "shuffle", "right"] => "d"
+    ["Next:", "roll" | "shuffle", "down"] => "s"
+    ["Next:", "roll" | "shuffle", "left"] => "a"
+    ["Next:", "unfold"] => " "
+    ["Next:", "curl", "up", "on", "panel", number] => number
+    else => panic("no move is named in {said}")
+  }
+}
+
+// Asks twice before each move, and does as it's told. Returns the moves' keys, and the last screen.
+fn follow_nudges(place: Size, key: Str) -> (Text, Text) {
+  var app = App.new(), session = ui.Session.new((80, 24)), typed = ""
+  session.send_keys("{down.repeat(place)}\r")
+  loop {
+    session.send_keys(key.repeat(2))
+    screen = render(edit session, edit app).text()
+    if app.game.is_won() { return (typed, screen) }
+    said = message_of(screen)
+    expect not said.contains(if app.game.armadillo.is_flat { "roll" } else { "shuffle" })
+    typed.add(key_obeying(said))
+    session.send_keys(key_obeying(said))
+  }
+}
+
+test "following n leads through the cutting mat, and at the exit it does nothing" {
+  expect follow_nudges(0, "n").0 == through_the_mat
+  before_last = through_the_mat.trim_suffix("a")
+  expect said_after("{before_last}n") == count_of("1 move")
+  expect said_after("{before_last}nN") == sequin_count_of("40 moves")
+  expect screen_after("{through_the_mat}{each("n", "N")}") == screen_after(through_the_mat)
+}
+
+test "changing between n and N begins again with the count, and so does a refusal" {
+  expect said_after("dw ddn", place: 2) == count_of("15 moves")
+  expect said_after("dw ddnn", place: 2) == "Next: shuffle down."
+  expect said_after("dw ddnnN", place: 2) == sequin_count_of("25 moves")
+  expect said_after("dw ddnnNN", place: 2) == "Next: curl up on panel 1."
+  expect said_after("dw ddnnNNn", place: 2) == count_of("15 moves")
+  expect said_after("dw ddnnNN ", place: 2) == "A cube would fall down that gap."
+  expect said_after("dw ddnnNN N", place: 2) == sequin_count_of("25 moves")
+}
+
+test "a dead end is only spoken of on asking, with the fewest undos that get out of it" {
+  set_time_limit(120s)
+  wasted = " as5sddh\raa"
+  no_way = "There's no way out from here. Undo 3 moves to get back on track."
+  expect said_after(wasted, place: 5) == places.all[5].hint
+  expect said_after("{wasted}{each("n", "nnn", "rnun")}", place: 5) == no_way
+}
+
+test "undo and restart lead back from a dead end" {
+  set_time_limit(120s)
+  wasted = " as5sddh\raa"
+  expect said_after("{wasted}nuuN", place: 5)
+    == "There's no way out with the sequin from here. Undo 1 move to get back on track."
+  expect said_after("{wasted}nuuNun", place: 5) == count_of("22 moves")
+  expect said_after("{wasted}rn", place: 5) == count_of("29 moves")
+}
+
+test "the answer goes at a move, a refusal, undo, restart, the map or the help" {
+  opening = each("", "sd ")
+  keys = each("d", "1", "h", "u", "r", "m\r", "??")
+  expect screen_after("{opening}nn{keys}") == screen_after("{opening}{keys}")
+  expect screen_after("{opening}nn{keys}n") == screen_after("{opening}{keys}n")
+}
+
+test "a refusal that an answer has replaced doesn't come back" {
+  expect screen_after("hn{each("r", "m\r")}") == screen_after("")
+}
+
+test "no answer follows to another place, where n speaks of that place" {
+  expect said_after("sd nms\r") == places.all[1].hint
+  expect said_after("sd nms\rn") == count_of("30 moves")
+  expect screen_after("sd nms\rmw\r") == screen_after("sd ms\rmw\r")
+  expect said_after("sd nms\r{each("", "n")}mw\rn") == count_of("22 moves")
+  expect screen_after("sd nms\rmw\rnu").contains("Moves: 2 ")
+}
+
+test "when it's asking whether to quit, n only means stay" {
+  expect screen_after("sd qn") == screen_after("sd ")
+  expect said_after("sd qnn") == count_of("22 moves")
+  expect screen_after("sd nqn") == screen_after("sd n")
+  expect screen_after("sd qN") == screen_after("sd q")
+  expect not screen_after("sd q").contains("nudge")
+}
+
+test "n and N do nothing on the bench, on the map or in the help, and the key bar leaves n out" {
+  (open, close) = each(("h", "h"), ("m", "\r"), ("?", "?"))
+  key = each("n", "N")
+  expect screen_with_tools("{open}{key}") == screen_with_tools(open)
+  expect screen_with_tools("{open}{key}{close}") == screen_with_tools("")
+  expect not key_bar_of(screen_with_tools(open)).contains("nudge")
+}
+
+test "the help explains n and N, and needs no scrolling at 80 by 24" {
+  screen = screen_after("?")
+  expect screen.contains(
+    "│ n  N             Ask the way out (N: with the sequin). Twice names a move."
+  )
+  expect screen.contains("Reach it as a cube.") and not screen.contains("┃")
 }
