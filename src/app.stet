@@ -211,9 +211,14 @@ pub fn App.fold_or_unfold(edit self) {
   @attempt(if body.is_flat { :curl_on(body.base.panel()) } else { :unfold })
 }
 
+// If a nudge is naming a hinge change, the bench opens with that one chosen.
 pub fn App.open_bench(edit self) {
+  named = @nudge?.named_move()
   (@refusal, @nudge) = (@game.hinge_work_refusal(), none)
-  if @refusal is none { @screen = :moving_hinge(Bench.new(@game.armadillo.hinges)) }
+  if @refusal is not none { return }
+  var bench = Bench.new(@game.armadillo.hinges)
+  if named is some(:move_hinge(cut, taped)) { bench.choose(cut, taped) }
+  @screen = :moving_hinge(bench)
 }
 
 pub fn App.steer_bench(edit self, direction: Direction) {

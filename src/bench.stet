@@ -10,6 +10,10 @@ pub fn Choice.chosen(self) -> Pair { @pairs[@index] }
 
 fn Choice.shift(edit self, by: Int) { @index = (@index + by).floor_mod(@pairs.size) }
 
+fn Choice.choose(edit self, pair: Pair) {
+  @index = @pairs.find(pair) else panic("{pair} isn't offered")
+}
+
 pub type Bench {
   pub readonly cut: Choice,
   pub readonly taped: Choice,
@@ -31,6 +35,11 @@ pub fn Bench.steer(edit self, direction: Direction) {
     :east | :west if @is_taping => @taped.shift(direction.dx)
     :east | :west => @cut.shift(direction.dx)
   }
+}
+
+pub fn Bench.choose(edit self, cut: Pair, taped: Pair) {
+  @cut.choose(cut)
+  @taped.choose(taped)
 }
 
 pub fn Bench.move(self) -> Move { :move_hinge(@cut.chosen(), @taped.chosen()) }

@@ -418,8 +418,8 @@ test "n gives the count, then the next move, and isn't a move itself" {
   expect session.has_quit()
 }
 
-// The key that does what a nudge says, unless that's a hinge change.
-fn key_obeying(said: Str) -> Text {
+// The keys that do what a nudge says.
+fn keys_obeying(said: Str) -> Text {
   match said.trim_suffix(".").words().list() {
     ["Next:", "roll" | "shuffle", "up"] => "w"
     ["Next:", "roll" | "shuffle", "right"] => "d"
@@ -427,6 +427,7 @@ fn key_obeying(said: Str) -> Text {
     ["Next:", "roll" | "shuffle", "left"] => "a"
     ["Next:", "unfold"] => " "
     ["Next:", "curl", "up", "on", "panel", number] => number
+    ["Next:", "cut", _, "and", "tape", _, "Press", "h"] => "h\r"
     else => panic("no move is named in {said}")
   }
 }
@@ -441,8 +442,8 @@ fn follow_nudges(place: Size, key: Str) -> (Text, Text) {
     if app.game.is_won() { return (typed, screen) }
     said = message_of(screen)
     expect not said.contains(if app.game.armadillo.is_flat { "roll" } else { "shuffle" })
-    typed.add(key_obeying(said))
-    session.send_keys(key_obeying(said))
+    typed.add(keys_obeying(said))
+    session.send_keys(keys_obeying(said))
   }
 }
 
@@ -522,4 +523,53 @@ test "the help explains n and N, and needs no scrolling at 80 by 24" {
     "│ n  N             Ask the way out (N: with the sequin). Twice names a move."
   )
   expect screen.contains("Reach it as a cube.") and not screen.contains("┃")
+}
+
+// Enters a place, and expects what's shown after each group of keys. That's all one game, so the
+// place is only charted once.
+fn expect_along(place: Size, steps: [(Str, Str)]) {
+  var app = App.new(), session = ui.Session.new((80, 24))
+  session.send_keys("{down.repeat(place)}\r")
+  for (keys, wanted) in steps {
+    session.send_keys(keys)
+    expect render(edit session, edit app).text().contains(wanted)
+  }
+}
+
+const escape = "\x1b"
+
+test "the bench opens on the hinge change that's named, and at any other time as before" {
+  expect_along(5, [
+    (" as5sddaaw wd3dn", count_of("14 moves")),
+    ("n", "Next: cut 2-6 and tape 1-4. Press h."),
+    ("h", "[2-6]"),
+    ("", "[1-4]"),
+    (escape, places.all[5].hint.first_bytes(40)),
+    ("h", "[1-2]"),
+    ("", "[1-3]"),
+    (escape, "Moves: 15 "),
+    ("nh", "Enter cuts 1-2 and tapes 1-3."),
+    ("hnnhd", "[3-6]"),
+    ("sd", "[1-5]"),
+    ("hnnh\r", "Moves: 16 "),
+    ("n", count_of("13 moves")),
+  ])
+}
+
+test "the wrong hinge change is a dead end, even with a strip of tape still to find" {
+  set_time_limit(120s)
+  expect_along(7, [
+    (" 3sd ww5dn", count_of("33 moves")),
+    ("n", "Next: cut 5-6 and tape 3-5. Press h."),
+    ("h{escape}", "Moves: 9 "),
+    ("h", "Enter cuts 1-2 and tapes 1-3."),
+    ("\rswn", "There's no way out from here. Undo 3 moves to get back on track."),
+  ])
+}
+
+test "following N from the keyboard gets out of each place with its sequin" {
+  set_time_limit(120s)
+  place = each(0..places.all.size)
+  moves = [29, 32, 30, 52, 39, 35, 32, 54][place]
+  expect follow_nudges(place, "N").1.contains("You're through in {moves} moves, with the sequin!")
 }
