@@ -29,11 +29,14 @@ test "a damp bridge is a dead end, unless there's a sponge" {
   expect fewest_after(map.replace("*", "."), "SSSSSS").0 == 7
 }
 
-test "the fewest moves from the start of each place" {
+test "the fewest moves from the start of each place are its pars" {
   set_time_limit(120s)
   index = each(0..places.all.size)
-  start = Game.start(places.all[index].room())
+  place = places.all[index]
+  start = Game.start(place.room())
   chart = Chart.of(start.room)
   expect chart.fewest_moves(start, :out) == [25, 30, 18, 36, 25, 29, 32, 42][index]
   expect chart.fewest_moves(start, :out_with_sequin) == [29, 32, 30, 52, 39, 35, 32, 54][index]
+  expect chart.fewest_moves(start, :out) == place.par
+  expect chart.fewest_moves(start, :out_with_sequin) == place.par_with_sequin
 }

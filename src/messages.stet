@@ -3,6 +3,7 @@ import ./game { Game, Move, Refusal, Snag }
 import ./grid { Direction }
 import ./needs { Goal }
 import ./nudge { Nudge }
+import ./places { Place }
 import ./room { Item, Shape }
 
 pub fn explain(refusal: Refusal) -> Text {
@@ -103,7 +104,9 @@ fn moves(count: Size) -> Text {
   if count == 1 { "1 move" } else { "{count} moves" }
 }
 
-pub fn victory(game: Game) -> Text {
-  prize = if game.found(:sequin) > 0 { ", with the sequin" } else { "" }
-  "You're through in {game.move_count} moves{prize}! Press Enter to go on."
+pub fn victory(game: Game, place: Place) -> Text {
+  has_sequin = game.found(:sequin) > 0
+  prize = if has_sequin { ", with the sequin" } else { "" }
+  par = if has_sequin { place.par_with_sequin } else { place.par }
+  "You're through in {moves(game.move_count)}{prize}! Par is {par}. Press Enter to go on."
 }

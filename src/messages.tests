@@ -1,6 +1,7 @@
 import ./screens
 
 // Returns what the screen says below the room after these keys, on a map with a space between rows.
+// Par is the first place's, whatever the map.
 fn said(map: Str, keys: Str) -> Text {
   screens.Position.start(map.replace(" ", "\n")).shot(keys).line(20).trim()
 }
@@ -22,5 +23,6 @@ test said {
   "@$", "d"                   => "A sequin! Carry it to the exit to keep it."
   "@b", "d"                   => "Click! The square buttons open their gate."
   "@xt", "ddh\r"              => "Snip! You have a new hinge."
-  "@.E", "dd"                 => "You're through in 2 moves! Press Enter to go on."
+  "@.E", "dd"                 => "You're through in 2 moves! Par is 25. Press Enter to go on."
+  "@E", "d"                   => "You're through in 1 move! Par is 25. Press Enter to go on."
 }

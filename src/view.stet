@@ -149,7 +149,7 @@ fn message(app: App) {
   } else if app.refusal is some(refusal) {
     ui.text(messages.explain(refusal), style: Style { color: :red, bold: true })
   } else if app.game.is_won() {
-    ui.text(messages.victory(app.game), style: Style { color: :green, bold: true })
+    ui.text(messages.victory(app.game, app.place()), style: Style { color: :green, bold: true })
   } else if not news.is_empty() {
     ui.text(news.join(" "), style: Style { color: :yellow })
   } else {

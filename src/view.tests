@@ -571,5 +571,13 @@ test "following N from the keyboard gets out of each place with its sequin" {
   set_time_limit(120s)
   place = each(0..places.all.size)
   moves = [29, 32, 30, 52, 39, 35, 32, 54][place]
-  expect follow_nudges(place, "N").1.contains("You're through in {moves} moves, with the sequin!")
+  expect message_of(follow_nudges(place, "N").1)
+    == "You're through in {moves} moves, with the sequin! Par is {moves}. Press Enter to go on."
+}
+
+test "a win gives par, however many moves it took" {
+  expect said_after(through_the_mat)
+    == "You're through in 25 moves! Par is 25. Press Enter to go on."
+  expect said_after("ws{through_the_mat}").starts_with("You're through in 27 moves! Par is 25. ")
+  expect said_after("ws{keys_through(0)}").contains("31 moves, with the sequin! Par is 29. ")
 }
