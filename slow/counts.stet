@@ -1,4 +1,4 @@
-// Checks the count of moves at every position of the last place. That takes a few minutes:
+// Checks the count of moves at every position of the last place. That takes about a minute:
 //
 //     stet build slow/counts.stet -o tmp/counts && tmp/counts
 import ../src/places

@@ -44,3 +44,10 @@ test "it says so if there's no terminal" {
   Terminal.attached = false
   expect main() == 1 and Log.lines.any(line => line.contains("can't use the terminal"))
 }
+
+test "an Escape that's typed ahead isn't lost, and nor is the key after it" {
+  run_as_written()
+  Stdin.after(1s, "\rn?\x1bq")
+  Stdin.after(2s, "\x03")
+  expect main() == 0
+}
