@@ -46,6 +46,19 @@ pub type App {
   claim every method except [enter_selected, move_on, enter] {
     @place_index == old @place_index and @kept == old @kept
   }
+  // An answer is only shown during play, and a move that it names is never refused.
+  claim @nudge is none or (@screen is :playing and not @game.is_won())
+  claim if @nudge?.advice is some(:way_out(_, first)) { @game.refusal_of(first) is none }
+  // An answer never outlasts the position that it's about.
+  claim every method except [ask] {
+    @nudge is none
+      or (@nudge == old @nudge
+        and @game == old @game
+        and @history == old @history
+        and @place_index == old @place_index)
+  }
+  // The chart that's kept is never out of date.
+  claim if @chart is some(last) { identical(last.value, Chart.of(last.room)) }
   // No tick is ever lost.
   claim every method {
     @finished.has_all(old @finished) and @sequins.has_all(old @sequins)
@@ -139,6 +152,7 @@ pub fn App.attempt(edit self, move: Move) {
   }
 
   claim @refusal == (old @game).refusal_of(move)
+  claim @nudge is none
 
   @nudge = none
   next = @game.after(move) catch refusal {
@@ -162,11 +176,15 @@ pub fn App.restart(edit self) {
     @game == Game.start(old @game.room) and @history == old @history + [Frozen.of(old @game)]
   }
 
+  claim @nudge is none
+
   @nudge = none
   if @game.move_count > 0 { @advance_to(Game.start(@game.room)) }
 }
 
 fn App.advance_to(edit self, take next: Game) {
+  proved require @nudge is none
+
   @history.push(Frozen.of(replace(edit @game, next)))
   @refusal = none
   if @game.is_won() {
@@ -182,6 +200,8 @@ pub fn App.undo(edit self) {
     @history + [Frozen.of(@game)] == old @history
   }
 
+  claim @nudge is none
+
   if @history.pop() is some(before) { @game = before.value }
   (@refusal, @nudge) = (none, none)
 }
@@ -189,6 +209,16 @@ pub fn App.undo(edit self) {
 // Gives the count of moves to a goal, or the next move if that count is already on the screen.
 pub fn App.ask(edit self, goal: Goal) {
   require @screen is :playing and not @game.is_won()
+
+  // Asking changes no game, undo history or tick.
+  claim identical(self, App { ..old self, nudge: @nudge, chart: @chart, refusal: @refusal })
+
+  // The same key again keeps the answer. Otherwise it's a new one, from this room's own chart.
+  claim if old @nudge is some(shown) and shown.goal == goal {
+    @nudge == Nudge { ..shown, is_repeated: true }
+  } else {
+    @nudge == Nudge { goal, advice: nudge.advice(Chart.of(@game.room), @game, @history, goal) }
+  }
 
   if edit @nudge is some(shown) and shown.goal == goal {
     shown.is_repeated = true
@@ -213,6 +243,10 @@ pub fn App.fold_or_unfold(edit self) {
 
 // If a nudge is naming a hinge change, the bench opens with that one chosen.
 pub fn App.open_bench(edit self) {
+  claim if (old @nudge)?.named_move() is some(move) and move is :move_hinge(_, _) {
+    @screen is :moving_hinge(opened) and opened.move() == move
+  }
+
   named = @nudge?.named_move()
   (@refusal, @nudge) = (@game.hinge_work_refusal(), none)
   if @refusal is not none { return }

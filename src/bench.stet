@@ -38,6 +38,8 @@ pub fn Bench.steer(edit self, direction: Direction) {
 }
 
 pub fn Bench.choose(edit self, cut: Pair, taped: Pair) {
+  claim @move() == :move_hinge(cut, taped)
+
   @cut.choose(cut)
   @taped.choose(taped)
 }

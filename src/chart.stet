@@ -59,6 +59,8 @@ pub type Chart {
 }
 
 pub fn Chart.of(room: Frozen<Room>) -> Chart {
+  claim result.room == room
+
   tool_cells = room.cells_with(:item(:scissors)) + room.cells_with(:item(:tape))
   nodes = explore(room, tool_cells)
   var ways = Map<Stance, List<Way>>()

@@ -16,12 +16,30 @@ pub fn Nudge.named_move(self) -> Move? {
 pub fn advice(chart: Chart, game: Game, history: [Frozen<Game>], goal: Goal) -> Advice {
   require not game.is_won()
 
+  // The count is the chart's, and the named move is accepted and takes one off it.
+  claim if result is :way_out(move_count, first) {
+    chart.fewest_moves(game, goal) == move_count
+      and chart.fewest_moves(game.after(first), goal) == move_count - 1
+  }
+
+  // At a dead end the chart has no way out, and nor has it until that many moves are undone.
+  claim if result is :dead_end(undo_count) {
+    chart.fewest_moves(game, goal) is none
+      and 1 <= undo_count <= history.size
+      and chart.fewest_moves(history[history.size - undo_count], goal) is not none
+      and every fewer in 1..undo_count {
+        chart.fewest_moves(history[history.size - fewer], goal) is none
+      }
+  }
+
   move_count =
     chart.fewest_moves(game, goal) else return :dead_end(undos_to_a_way_out(chart, history, goal))
   :way_out(move_count, first_move(chart, game, goal, move_count))
 }
 
 fn first_move(chart: Chart, game: Game, goal: Goal, move_count: Size) -> Move {
+  claim chart.fewest_moves(game.after(result), goal) == move_count - 1
+
   for move in moves_to_try(game) {
     next = game.after(move) catch _ { continue }
     if chart.fewest_moves(next, goal) == move_count - 1 { return move }
