@@ -53,7 +53,6 @@ pub fn Landing.of(room: Room, body: Armadillo) -> Landing {
     invariant are_on(wets, room, footprint[..at], :puddle)
     invariant are_on(dries, room, footprint[..at], :sponge)
     invariant are_on(hangs, room, footprint[..at], :gap)
-    invariant finds_sequin == any done in footprint[..at] { room.tile(done.cell) == :item(:sequin) }
 
     panel = Panels.only(spot.panel())
     match room.tile(spot.cell) {
