@@ -2,7 +2,7 @@
 
 A puzzle game for the terminal. You're six cardboard panels, loose in a craft room. Curl into a cube to roll through narrow passages, and unfold to bridge gaps and press several buttons together. The face that you stop on decides how you unfold. Find scissors and tape to move your hinges, and keep your painted face out of the puddles.
 
-There are eight places to get through, each with a sequin to find. Each keeps your unfinished game until you quit, so you can try another and come back.
+There are eight places to get through, each with a sequin to find. Each keeps your unfinished game until you quit, so you can try another and come back. If you're stuck, ask for a nudge. A win tells you par, the fewest moves that it could have taken.
 
 ## Playing
 
@@ -17,6 +17,7 @@ It's best on a color terminal of at least 80 by 24. On a smaller one the room sc
 | Space | Unfold, or curl up again |
 | `1` to `6` | Curl up on that panel, if it's on firm ground. That's how you cross a gap |
 | `h` | Move a hinge: the arrows choose what to cut and tape, and Enter does it |
+| `n`, `N` | Ask how many moves it takes to get out, or out with the sequin. Press it again for the next move. If there's no way, it says how far to undo |
 | `u` or Backspace, `r` | Undo, restart this place |
 | `m`, `?`, `q` | Map, help, quit |
 
@@ -56,14 +57,24 @@ Going from place to place:
 - A place and its sequin never lose their ticks.
 - The game reports progress to lose exactly when a place is finished or has something to undo. That `q` then asks first is only tested.
 
+Nudges are read from a chart of the place, which has the fewest moves out from each position. That its counts are right is only tested, though at every position there is.
+- Asking changes no game, undo history or tick, in any place.
+- A move that a nudge names is never refused, and the chart's count after it is one fewer than you were told.
+- You're told of a dead end exactly when the chart has no way out, along with the fewest undos that reach a position where it has one.
+- An answer comes from the chart of the place that you're in. It's only there during play, away from the exit, and it goes when you try a move, undo or restart.
+- If a hinge change is named, the bench opens with that change chosen.
+
 ## What's only tested
 - That no two panels overlap, and that the flat shape folds back up into the same cube. All 384 ways to hinge a cube, in all 24 poses, are checked against a model that folds the flat shape up in space.
 - What counts as a win, earning a tick, reading the maps and which reason a refusal gives. These have examples, and the moves are also compared with a separate model in random games, in all eight places.
 - That every place can be finished with its sequin, by playing each from the keyboard.
 - That each place needs what its hint says it does, such as a sponge, a moved hinge or one shape. A search tries every way through that does without it. For the water jar's circle, it only tries rolling.
+- That a nudge's count is the fewest moves, that there's a count exactly when there's a way out, and that par is right. The chart is checked against the rules at every position that can be reached, with and without the sequin. test/counts.stet does the first seven places. The last has 11 million positions, so run slow/counts.stet by hand after changing the rules, the chart or that map.
+- Which move is named when several tie, by examples, and against a search of the model in two small rooms.
+- That keys typed during a search aren't lost. The time that it takes is only measured: the first nudge took about 0.2 s in the sewing drawer, 0.9 s in the last place and under 0.1 s elsewhere. Later ones in the same place need no search, unless you've asked in another since.
 - What the screen says of the body: each ×, the cube's eyes and color, the flat panels, the sidebar, the key bar and the bench's preview, and that the exit has no landing marks. They're read back and compared with the model, along every place's walkthrough and in random games. That's at 80 by 24, and for the × at four other sizes too.
 - That nothing in a place or the help is drawn in the color of its own background, with 16, 256 or all colors.
 - The keys, the messages, the help and the map screen, by examples.
 
 ## What's checked as it runs
-A place's map is checked as it's entered, and a bad one causes a panic.
+A place's map is checked as it's entered, and a bad one causes a panic. So would a nudge whose count no move bears out, a dead end that no undo gets out of, or a named hinge change that the bench doesn't offer.
