@@ -71,7 +71,7 @@ Nudges are read from a chart of the place, which has the fewest moves out from e
 - That each place needs what its hint says it does, such as a sponge, a moved hinge or one shape. A search tries every way through that does without it. For the water jar's circle, it only tries rolling.
 - That a nudge's count is the fewest moves, that there's a count exactly when there's a way out, and that par is right. The chart is checked against the rules at every position that can be reached, with and without the sequin. test/counts.stet does the first seven places. The last has 11 million positions, so run slow/counts.stet by hand after changing the rules, the chart or that map.
 - Which move is named when several tie, by examples, and against a search of the model in two small rooms.
-- That keys typed during a search aren't lost. The time that it takes is only measured: the first nudge took about 0.2 s in the sewing drawer, 0.9 s in the last place and under 0.1 s elsewhere. Later ones in the same place need no search, unless you've asked in another since.
+- That keys typed during a search aren't lost. The time that it takes is only measured: the first nudge took about 0.2 s in the sewing drawer, 0.8 to 1.3 s in the last place and under 0.1 s elsewhere. Later ones in the same place need no search, unless you've asked in another since.
 - What the screen says of the body: each ×, the cube's eyes and color, the flat panels, the sidebar, the key bar and the bench's preview, and that the exit has no landing marks. They're read back and compared with the model, along every place's walkthrough and in random games. That's at 80 by 24, and for the × at four other sizes too.
 - That nothing in a place or the help is drawn in the color of its own background, with 16, 256 or all colors.
 - The keys, the messages, the help and the map screen, by examples.
