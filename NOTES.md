@@ -1,5 +1,8 @@
 # Notes
 
+## Open questions
+- What should `b` do if I've begun a new game in the place whose exit I left? A place has one game, and the exit's history has to come back exactly, so going back would lose the new game and its moves could never be undone. Rules 12 and 6 forbid that, so for now `b` is refused, from that place or any other. Should it ask whether to give up the new game instead?
+
 ## Rules that must always hold
 1. My body is always six connected panels that fold into a true cube.
 2. A hinge change that would break my body is refused.
@@ -16,6 +19,8 @@
 13. A move that a nudge names is never refused, and following the nudges gets me out in exactly the number of moves that I was told. No way is shorter.
 14. I'm told that there's no way out exactly when there is none.
 15. Asking for a nudge never changes my game, my undo history or my ticks.
+16. When `b` takes me back, that game and its whole undo history are exactly as I left them at the exit.
+17. Going back isn't a move, and changes no tick.
 
 ## Other rules
 - The craft room is a series of places, all open from the start. Nothing is saved when the program ends.
@@ -33,7 +38,11 @@
 - If the screen is too narrow for both, the ×s on the room's border take the place of its name.
 - Wasting tape can leave a place with no way out, and the game only says so if it's asked. Undo and restart always work, and a restart can itself be undone.
 - Until the program ends, entering a place gives back the game that was left there, with its whole undo history. That goes for choosing it on the map, and for going on from the exit before it.
-- A place that was left with the cube at its exit begins afresh, with nothing to undo, even if it's entered again straight from the map.
+- A place that was left with the cube at its exit begins afresh, with nothing to undo, even if it's entered again straight from the map. Only `b` brings the finished game back.
+- In play, `b` goes to the exit that was last left, by Enter or by choosing a place on the map, and keeps the game that it's pressed in. Undoing or restarting at an exit isn't leaving it.
+- Only the last exit is remembered. Going back uses it up, and leaving it again remembers it again. With none, `b` is refused with "There's no exit to go back to."
+- While that exit's place has a new game with anything to undo, even a restart, `b` is refused, names the place and says to undo it all. The exit stays remembered.
+- `b` does nothing at an exit, on the bench, on the map, in the help or at the question of whether to quit. The help explains it, and the key bar leaves it out.
 - No refusal follows the player from one place to another.
 - The map takes `w` and `s` just as it takes the up and down arrows.
 - Under 80 columns, the help begins with the place's whole hint.
@@ -42,7 +51,7 @@
 - `n` gives the fewest moves to the exit, counted as "Moves" counts them, and `N` the fewest with the sequin, whether or not it's carried yet. The same key again names the first move, and further presses keep it there. Changing keys begins again with the count.
 - Where moves tie, a nudge names the first of up, right, down, left, unfold, curling up on panels 1 to 6, and hinge changes in the bench's order, by cut and then by tape.
 - With no way out, a nudge gives the fewest presses of `u` that reach a position with one, and further presses keep that there.
-- An answer takes the place of the message under the room, and a refusal that it replaces doesn't come back. It goes at a move, a refusal, undo or restart, and when the bench, the map or the help opens. It stays through the question of whether to quit, where `n` only means stay.
+- An answer takes the place of the message under the room, and a refusal that it replaces doesn't come back. It goes at a move, a refusal, undo, restart or `b`, and when the bench, the map or the help opens. It stays through the question of whether to quit, where `n` only means stay.
 - `n` and `N` do nothing at the exit, on the bench, on the map or in the help. The key bar has "n nudge" wherever `n` asks, and is one line at 80 columns. The help fits 80 by 24.
 - While a hinge change is named, the bench opens with it chosen. At any other time it opens with the first cut and the first tape.
 - A win gives par, the fewest moves from the place's start, or the fewest with the sequin if that's carried. One move is "1 move", there and in a nudge.
