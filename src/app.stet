@@ -12,6 +12,9 @@ pub type Screen = map | playing | help | moving_hinge(Bench)
 // A game, with all that can be undone in it.
 data Progress { game: Game, history: List<Frozen<Game>> = [] }
 
+// A game as it was left at the exit of its place.
+data Exit { place_index: Size, progress: Progress }
+
 pub type App {
   pub readonly screen: Screen = :map,
   // The position in `places.all` of the place that's being played, and of the map's cursor.
@@ -25,6 +28,8 @@ pub type App {
   history: List<Frozen<Game>> = [],
   // The unfinished games in the other places. They're frozen, as the app is copied at every key.
   kept: Map<Size, Frozen<Progress>> = Map(),
+  // The exit that was last left, until the player goes back to it.
+  last_exit: Frozen<Exit>? = none,
   // Why the last key did nothing.
   pub readonly refusal: Refusal? = none,
   pub readonly nudge: Nudge? = none,
@@ -35,15 +40,15 @@ pub type App {
   // Unfolding is drawn a panel at a time. The rules and the keys don't wait for it.
   pub readonly panels_to_open: Size = 0,
 }
-  // Whatever changes the game can be undone, apart from entering a place.
-  claim every method except [undo, enter_selected, move_on, enter] {
+  // Whatever changes the game can be undone, apart from entering a place or going back to an exit.
+  claim every method except [undo, enter_selected, move_on, go_back, enter] {
     (@game == old @game and @history == old @history)
       or @history == old @history + [Frozen.of(old @game)]
   }
   // A place has only one game.
   claim not @kept.has(@place_index)
   // Nothing that's done in one place changes another.
-  claim every method except [enter_selected, move_on, enter] {
+  claim every method except [enter_selected, move_on, go_back, enter] {
     @place_index == old @place_index and @kept == old @kept
   }
   // An answer is only shown during play, and a move that it names is never refused.
@@ -126,10 +131,38 @@ pub fn App.move_on(edit self) {
   if @place_index + 1 < places.all.size { @enter(@place_index + 1) } else { @open_map() }
 }
 
-// Keeps this game unless it's at the exit, and takes up any that was left in that place.
+// Goes back to the exit that was last left. A place has only one game, so that's refused if a new
+// one there has anything to undo.
+pub fn App.go_back(edit self) {
+  proved require not @game.is_won()
+
+  @nudge = none
+  exit = @last_exit else {
+    @refusal = :no_exit_to_go_back_to
+    return
+  }
+
+  if @can_undo_in(exit.place_index) {
+    @refusal = :would_lose_game(exit.place_index)
+    return
+  }
+
+  @enter(exit.place_index)
+  (@game, @history, @last_exit) = (exit.progress.game, exit.progress.history, none)
+}
+
+fn App.can_undo_in(self, index: Size) -> Bool {
+  if index == @place_index { return not @history.is_empty() }
+  @kept.get(index) is some(left) and not left.history.is_empty()
+}
+
+// Keeps this game, as the last exit if it's won, and takes up any that was left in that place.
 fn App.enter(edit self, index: Size) {
-  if not @game.is_won() {
-    @kept[@place_index] = Frozen.of(Progress { game: @game, history: @history })
+  progress = Progress { game: @game, history: @history }
+  if @game.is_won() {
+    @last_exit = Frozen.of(Exit { place_index: @place_index, progress })
+  } else {
+    @kept[@place_index] = Frozen.of(progress)
   }
 
   next = @kept.swap_remove(index)?.value

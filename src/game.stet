@@ -19,6 +19,9 @@ pub type Refusal =
   | no_tape
   | breaks_body(Fault)
   | tape_slips(Panel)
+  // These two are for going back to an exit, and no move gives them.
+  | no_exit_to_go_back_to
+  | would_lose_game(place_index: Size)
 
 pub type Game {
   pub readonly room: Frozen<Room>,

@@ -18,6 +18,8 @@ pub fn explain(refusal: Refusal) -> Text {
     :breaks_body(:opposite_panels) => "Those panels are opposite, so you'd never fold into a cube."
     :breaks_body(:falls_apart) => "That would leave you in two pieces."
     :tape_slips(panel) => "Tape won't stick to panel {panel.number} while it's damp."
+    :no_exit_to_go_back_to => "There's no exit to go back to."
+    :would_lose_game(index) => "{places.all[index].name} has a new game, which going back would lose. Undo all of that game first."
   }
 }
 

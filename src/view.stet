@@ -132,6 +132,7 @@ fn play_screen(edit app: App) {
   if not app.game.is_won() {
     movement_keys(edit app)
     nudge_keys(edit app)
+    if ui.is_pressed(:char('b')) { app.go_back() }
   } else if ui.is_pressed(:enter, help: "go on") {
     app.move_on()
   }

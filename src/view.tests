@@ -433,9 +433,9 @@ fn keys_obeying(said: Str) -> Text {
 }
 
 // Asks twice before each move, and does as it's told. Returns the moves' keys, and the last screen.
-fn follow_nudges(place: Size, key: Str) -> (Text, Text) {
+fn follow_nudges(place: Size, key: Str, opening: Str = "") -> (Text, Text) {
   var app = App.new(), session = ui.Session.new((80, 24)), typed = ""
-  session.send_keys("{down.repeat(place)}\r")
+  session.send_keys("{down.repeat(place)}\r{opening}")
   loop {
     session.send_keys(key.repeat(2))
     screen = render(edit session, edit app).text()
@@ -580,4 +580,108 @@ test "a win gives par, however many moves it took" {
     == "You're through in 25 moves! Par is 25. Press Enter to go on."
   expect said_after("ws{through_the_mat}").starts_with("You're through in 27 moves! Par is 25. ")
   expect said_after("ws{keys_through(0)}").contains("31 moves, with the sequin! Par is 29. ")
+}
+
+const won_the_mat = "\r{through_the_mat}"
+const through_the_tin = "waw wdd5dsdsss dwaww1dwddsddss"
+const no_exit = "There's no exit to go back to."
+
+test "b goes back to the exit, from which the whole game can be undone" {
+  back = "{won_the_mat}\rb"
+  expect_screen(back, ["The cutting mat", "At the exit", "Moves: 25 "])
+  expect_screen(back, ["You're through in 25 moves! Par is 25. Press Enter to go on."])
+  expect frame_from_title(back).runs() == frame_from_title(won_the_mat).runs()
+  expect_screen("{back}u", ["Moves: 24 "])
+  expect screen_from_title(back + "u".repeat(each(25, 26))) == screen_after("")
+  expect screen_from_title("{back}r") == screen_after("")
+  expect screen_from_title("{back}ru") == screen_from_title(won_the_mat)
+}
+
+test "a sequin that was left behind can be fetched after going back" {
+  back = "{through_the_mat}\rbu"
+  expect said_after("{back}N") == sequin_count_of("40 moves")
+  (fetching, ending) = follow_nudges(0, "N", opening: back)
+  expect message_of(ending)
+    == "You're through in 64 moves, with the sequin! Par is 29. Press Enter to go on."
+  map = screen_after("{back}{fetching}m")
+  expect map.contains("✓ ✦ The cutting mat") and map.count("✓") == 1 and map.count("✦") == 1
+}
+
+test "b keeps the game that it's pressed in, and leaving the exit again remembers it again" {
+  gone_on_again = "{won_the_mat}\rdsb\r"
+  expect_screen(gone_on_again, ["The button tin", "Moves: 2 "])
+  expect_screen("{gone_on_again}b", ["The cutting mat", "At the exit", "Moves: 25 "])
+  expect_screen("{gone_on_again}b\ru", ["The button tin", "Moves: 1 "])
+}
+
+test "b is refused until an exit has been left, which undoing or restarting there isn't" {
+  expect_screen("\rb", [no_exit, "Moves: 0 "])
+  expect_screen("{won_the_mat}ub", [no_exit, "Moves: 24 "])
+  expect screen_from_title("{won_the_mat}uba") == screen_from_title(won_the_mat)
+  expect_screen("{won_the_mat}rb", [no_exit, "Moves: 0 "])
+
+  var app = App.new(), session = ui.Session.new((80, 24))
+  session.send_keys("\rbq")
+  _ = render(edit session, edit app)
+  expect session.has_quit()
+}
+
+test "the refusal of b comes and goes like any other" {
+  opening = each("", "d", "dn")
+  keys = each("", "d", "u", "r", "n", "m\r", "ms\r", "??", "qn")
+  no_scissors = "You need to find scissors before you can move a hinge."
+  expect said_after("d{opening}b{keys}")
+    == said_after("d{opening}h{keys}").replace(no_scissors, no_exit)
+}
+
+test "an exit that's left by the map is remembered through other places, and no nudge follows" {
+  set_time_limit(120s)
+  asked = "{won_the_mat}mss\rdwmsss\r as5sddn"
+  expect_screen(asked, ["The sewing drawer", count_of("22 moves")])
+  expect screen_from_title("{asked}b") == screen_from_title(won_the_mat)
+  map = frame_from_title("{asked}bm")
+  expect map.runs() == frame_from_title("{won_the_mat}m").runs()
+  expect map.text().contains("✓   The cutting mat") and map.text().count("✓") == 1
+}
+
+test "b does nothing at an exit, only the last is remembered, and going back uses it up" {
+  won_the_tin = "{won_the_mat}\r{through_the_tin}"
+  expect screen_from_title("{won_the_tin}b") == screen_from_title(won_the_tin)
+  expect_screen("{won_the_tin}b\rb", [
+    "The button tin",
+    "You're through in 30 moves! Par is 30. Press Enter to go on.",
+  ])
+  expect_screen("{won_the_tin}b\rbub", [no_exit, "Moves: 29 "])
+  expect screen_from_title("{won_the_tin}ub") == screen_from_title(won_the_mat)
+}
+
+test "b does nothing on the bench, in the help, when asked whether to quit or on the map" {
+  size = each((80, 24), (50, 10))
+  (open, close) = each(("h", "h"), ("?", "?"), ("?{down}{down}", "?"), ("q", "n"), ("m", "\r"))
+  opened = "{won_the_mat}msssss\r as5sdd{open}"
+  expect frame_from_title("{opened}b", size).runs() == frame_from_title(opened, size).runs()
+  expect screen_from_title("{opened}b{close}b", size) == screen_from_title(won_the_mat, size)
+}
+
+test "b goes back to the last place's exit, from which Enter opens the map" {
+  won = "{down.repeat(7)}\r{keys_through(7)}"
+  expect screen_from_title("{won}\r{each("", "w")}\rb") == screen_from_title(won)
+}
+
+test "b goes back if the exit's place has been entered again, but has nothing to undo" {
+  visit = each("m\r", "\rmw\r", "\rmw\rms\r", "m\rh", "m\rdu", "m\rdums\r")
+  expect screen_from_title("{won_the_mat}{visit}b") == screen_from_title(won_the_mat)
+  expect screen_from_title("{won_the_mat}{visit}bm\ru") == screen_after("")
+}
+
+test "b is refused while it would lose a new game in the exit's place, until that's all undone" {
+  (new_game, undo_all) = each(("sd", "uu"), ("sdr", "uuu"))
+  (away, back) = each(("", ""), ("ms\r", "mw\r"))
+  begun = "{through_the_mat}m\r{new_game}"
+  refused = "{begun}{away}b"
+  expect said_after(refused)
+    == "The cutting mat has a new game, which going back would lose. Undo all of that game first."
+  expect screen_after(refused).lines()[..20] == screen_after("{begun}{away}").lines()[..20]
+  expect screen_after("{refused}{back}u") == screen_after("{begun}u")
+  expect screen_after("{refused}{back}{undo_all}{away}b") == screen_after(through_the_mat)
 }
