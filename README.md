@@ -2,7 +2,7 @@
 
 A puzzle game for the terminal. You're six cardboard panels, loose in a craft room. Curl into a cube to roll through narrow passages, and unfold to bridge gaps and press several buttons together. The face that you stop on decides how you unfold. Find scissors and tape to move your hinges, and keep your painted face out of the puddles.
 
-There are eight places to get through, each with a sequin to find. Each keeps your unfinished game until you quit, so you can try another and come back. If you're stuck, ask for a nudge. A win tells you par, the fewest moves that it could have taken.
+There are eight places to get through, each with a sequin to find. Each keeps your unfinished game until you quit, so you can try another and come back. If you're stuck, ask for a nudge. A win tells you par, the fewest moves that it could have taken. If you go on and then see that you've missed par or the sequin, you can go back to that exit and undo from there.
 
 ## Playing
 
@@ -19,6 +19,7 @@ It's best on a color terminal of at least 80 by 24. On a smaller one the room sc
 | `h` | Move a hinge: the arrows choose what to cut and tape, and Enter does it |
 | `n`, `N` | Ask how many moves it takes to get out, or out with the sequin. Press it again for the next move. If there's no way, it says how far to undo |
 | `u` or Backspace, `r` | Undo, restart this place |
+| `b` | Go back to the exit that you last left, with all of that game to undo. It's refused while a new game in that place has anything to undo |
 | `m`, `?`, `q` | Map, help, quit |
 
 The panels are numbered like a die, and panel 1 is the painted face. While you're a cube, the numbers on the floor show where each panel would land, with a red × on any that can't. If that tile is outside the room or scrolled out of sight, the room's border turns red and carries the ×. At the exit nothing is marked.

@@ -12,7 +12,7 @@ const keys = """
   1 to 6           Curl up on that panel, unless it's over a gap.
   h                Cut one hinge and tape on another.
   n  N             Ask the way out (N: with the sequin). Twice names a move.
-  u  r  m          Undo, restart this place, or go to the map.
+  u  r  m  b       Undo, restart, go to the map, or go back to the last exit.
   """
 
 data Entry { tile: Tile, name: Text, meaning: Text }

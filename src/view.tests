@@ -685,3 +685,9 @@ test "b is refused while it would lose a new game in the exit's place, until tha
   expect screen_after("{refused}{back}u") == screen_after("{begun}u")
   expect screen_after("{refused}{back}{undo_all}{away}b") == screen_after(through_the_mat)
 }
+
+test "the help explains b on one line, and the key bar leaves it out" {
+  expect screen_after("?")
+    .contains("│ u  r  m  b       Undo, restart, go to the map, or go back to the last exit.")
+  expect key_bar_of(screen_from_title("{won_the_mat}\r")) == key_bar_of(screen_after(""))
+}
