@@ -101,13 +101,41 @@ test "moves, restarts and undos in any order agree with a stack of models" (seed
 }
 
 // Each place as a stack of models, with the one that's being played on top.
-type CraftRoom { stacks: List<List<Model>>, here: Size = 0, finished: Set<Size> = Set() }
+type CraftRoom {
+  stacks: List<List<Model>>,
+  here: Size = 0,
+  finished: Set<Size> = Set(),
+  last_exit: (Size, List<Model>)? = none,
+  // What has come of trying to go back.
+  outcomes: Set<Text> = Set(),
+}
 
 fn CraftRoom.top(self) -> Model { @stacks[@here].last() else panic("a stack is empty") }
 
 fn CraftRoom.go_to(edit self, index: Size) {
-  if @top().is_won() { @stacks[@here].truncate(1) }
+  if @top().is_won() {
+    @last_exit = (@here, @stacks[@here])
+    @stacks[@here].truncate(1)
+  }
+
   @here = index
+}
+
+fn CraftRoom.go_back(edit self) -> Refusal? {
+  (index, stack) = @last_exit else return :no_exit_to_go_back_to
+  if @stacks[index].size > 1 { return :would_lose_game(index) }
+  @stacks[index] = stack
+  (@here, @last_exit) = (index, none)
+  none
+}
+
+fn go_back_in_both(edit app: App, edit craft_room: CraftRoom) {
+  was_in_its_place = craft_room.last_exit?.0 == craft_room.here
+  app.go_back()
+  expect app.refusal == craft_room.go_back()
+  for at, earlier in app.history { expect_same(earlier, craft_room.stacks[craft_room.here][at]) }
+  outcome = app.refusal?.name else "went_back"
+  craft_room.outcomes.add(if was_in_its_place { "{outcome}_in_its_place" } else { outcome })
 }
 
 fn CraftRoom.attempt(edit self, move: Move) {
@@ -119,7 +147,7 @@ fn CraftRoom.attempt(edit self, move: Move) {
 fn wander(edit rng: random.Rng, edit app: App, edit craft_room: CraftRoom) {
   here = craft_room.here
   move_count = craft_room.top().move_count
-  match rng.below(10) {
+  match rng.below(11) {
     0 | 1 | 2 => {
       index = rng.below(places.all.size)
       app.open_map()
@@ -145,6 +173,7 @@ fn wander(edit rng: random.Rng, edit app: App, edit craft_room: CraftRoom) {
       app.move_on()
       if here + 1 < places.all.size { craft_room.go_to(here + 1) }
     }
+    7 => go_back_in_both(edit app, edit craft_room)
     else => {
       move = random_move(edit rng)
       app.attempt(move)
@@ -153,7 +182,8 @@ fn wander(edit rng: random.Rng, edit app: App, edit craft_room: CraftRoom) {
   }
 }
 
-test "play in all the places, in any order, agrees with a stack of models for each" (seed: u64) {
+// Returns what came of trying to go back.
+fn play_everywhere(seed: u64) -> Set<Text> {
   var app = App.new(), rng = random.new(seed)
   var craft_room = CraftRoom { stacks: places.all.map(place => [Model.start(place.map)]) }
   for _ in 0..100 {
@@ -166,4 +196,18 @@ test "play in all the places, in any order, agrees with a stack of models for ea
     expect app.has_progress()
       == (not craft_room.finished.is_empty() or craft_room.stacks.any(stack => stack.size > 1))
   }
+
+  craft_room.outcomes
+}
+
+test "play in all the places, in any order, agrees with a stack of models for each" (seed: u64) {
+  _ = play_everywhere(seed)
+}
+
+test "such play goes back to an exit and is refused, both from its place and from others" {
+  var outcomes = Set<Text>()
+  for seed in 0..100 { outcomes.add_all(play_everywhere(u64(seed))) }
+  wanted = "no_exit_to_go_back_to went_back went_back_in_its_place would_lose_game "
+    + "would_lose_game_in_its_place"
+  for outcome in wanted.words() { expect outcomes.has(outcome) }
 }
