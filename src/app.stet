@@ -51,6 +51,11 @@ pub type App {
   claim every method except [enter_selected, move_on, go_back, enter] {
     @place_index == old @place_index and @kept == old @kept
   }
+  // The last exit is remembered through any amount of play, even undo or restart at another exit.
+  claim every method except [enter_selected, move_on, go_back, enter] {
+    @last_exit == old @last_exit
+  }
+  claim if @last_exit is some(exit) { exit.progress.game.is_won() }
   // An answer is only shown during play, and a move that it names is never refused.
   claim @nudge is none or (@screen is :playing and not @game.is_won())
   claim if @nudge?.advice is some(:way_out(_, first)) { @game.refusal_of(first) is none }
@@ -90,6 +95,19 @@ spec fn is_as_left(before: App, after: App) -> Bool {
   }
 }
 
+// An exit that's been left is remembered with its whole history. Leaving any other game keeps the
+// one that was remembered before.
+spec fn remembers_last_exit(before: App, after: App) -> Bool {
+  if not before.game.is_won() { return after.last_exit == before.last_exit }
+  after.last_exit is some(exit)
+    and exit.place_index == before.place_index
+    and exit.progress == Progress { game: before.game, history: before.history }
+}
+
+spec fn App.has_begun(self, index: Size) -> Bool {
+  @unfinished_in(index) is some(left) and not left.history.is_empty()
+}
+
 pub fn App.new() -> App { App { game: Game.start(places.all[0].room()) } }
 
 pub fn App.place(self) -> read Place { places.all[@place_index] }
@@ -111,6 +129,7 @@ pub fn App.enter_selected(edit self) {
   claim @place_index == old @selected and is_as_left(old self, self)
   claim leaves_other_places(old self, self)
   claim @place_index == old @place_index or @refusal is none
+  claim remembers_last_exit(old self, self)
 
   if @selected != @place_index or @game.is_won() { @enter(@selected) }
   @screen = :playing
@@ -128,6 +147,13 @@ pub fn App.move_on(edit self) {
 
   claim leaves_other_places(old self, self)
 
+  // The last place's exit stays in play until a place is chosen on the map.
+  claim if old @place_index + 1 < places.all.size {
+    remembers_last_exit(old self, self)
+  } else {
+    @last_exit == old @last_exit
+  }
+
   if @place_index + 1 < places.all.size { @enter(@place_index + 1) } else { @open_map() }
 }
 
@@ -135,6 +161,31 @@ pub fn App.move_on(edit self) {
 // one there has anything to undo.
 pub fn App.go_back(edit self) {
   proved require not @game.is_won()
+
+  claim @refusal == match old @last_exit {
+    none => some(:no_exit_to_go_back_to)
+    some(exit) if (old self).has_begun(exit.place_index) => some(:would_lose_game(exit.place_index))
+    some(_) => none
+  }
+
+  // The game and its history are as they were left, and the exit is used up. A refusal costs
+  // nothing.
+  claim if @refusal is none {
+    old @last_exit is some(exit)
+      and @place_index == exit.place_index
+      and Progress { game: @game, history: @history } == exit.progress
+      and @last_exit is none
+  } else {
+    identical(self, App { ..old self, refusal: @refusal, nudge: none })
+  }
+
+  claim @finished == old @finished and @sequins == old @sequins and @nudge is none
+  claim leaves_other_places(old self, self)
+
+  // No unfinished game with anything to undo is lost or changed, not even in the exit's own place.
+  claim every index: Size {
+    if (old self).has_begun(index) { @unfinished_in(index) == (old self).unfinished_in(index) }
+  }
 
   @nudge = none
   exit = @last_exit else {

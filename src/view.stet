@@ -130,9 +130,9 @@ fn play_screen(edit app: App) {
     below: () => message(app),
   )
   if not app.game.is_won() {
+    if ui.is_pressed(:char('b')) { app.go_back() }
     movement_keys(edit app)
     nudge_keys(edit app)
-    if ui.is_pressed(:char('b')) { app.go_back() }
   } else if ui.is_pressed(:enter, help: "go on") {
     app.move_on()
   }
