@@ -30,7 +30,7 @@ The panels are numbered like a die, and panel 1 is the painted face. While you'r
 - A gate opens for good when all of its buttons are pressed at once.
 
 ## What's proved
-The proofs are about the rules, and stop short of the screen and the keys. They cover every map and every move, but don't rule out a crash.
+The proofs are about the rules, and stop short of the screen and the keys. They cover every map and every move, but don't rule out a crash. That a cube at the exit waits there, and can't move or change a hinge, is up to the keys and only tested.
 
 The body:
 - It always has five hinges, each on an edge of the cube, which hold all six panels in one piece.
@@ -50,11 +50,13 @@ The room:
 
 Undo:
 - A refused move leaves the game as it was, and undo restores it exactly as it was before the last move.
-- A restart puts the place back as it began. It can be undone, as can every other change to the game but entering a place, going back to an exit and undo itself.
+- A restart puts the place back as it began.
+- Every change to the game can be undone, even a restart. The exceptions are entering a place, going back to an exit and undo itself.
 
 Going from place to place:
 - Entering a place, from the map or from the exit before it, gives back the unfinished game that you left there, with its whole undo history. A place that's new, or that you left at its exit, begins afresh with nothing to undo.
-- Nothing that you do in one place changes the unfinished game of another, and no refusal follows you there. Going back to an exit can replace a game in that exit's place, but only one with nothing to undo.
+- Nothing that you do in one place changes the unfinished game of another, except that going back to an exit replaces a game there that has nothing to undo.
+- No refusal follows you to another place.
 - A place and its sequin never lose their ticks.
 - The game reports progress to lose exactly when a place is finished or has something to undo. That `q` then asks first is only tested.
 
@@ -62,12 +64,12 @@ Going back to the last exit:
 - Leaving an exit, by going on or from the map, remembers its game and whole undo history. Nothing changes what's remembered but leaving another exit, or going back, which uses it up.
 - Going back gives you exactly that game and history, in that place, and changes no tick.
 - It never loses or changes an unfinished game that has anything to undo, in any place.
-- It's refused exactly when no exit is remembered, or that exit's place has such a game. A refusal changes no game or history, and keeps the exit. That `b` only acts in play, away from an exit, is only tested.
+- It's refused exactly when no exit is remembered, or you've begun a new game in that exit's place and it has anything to undo. A refusal changes no game or history, and the exit stays remembered.
 
-Nudges are read from a chart of the place, which has the fewest moves out from each position. That its counts are right is only tested, though at every position there is.
+Nudges are read from a chart of the place, which has the fewest moves out from each position. The proofs say that a nudge agrees with the chart. That the chart is right, and so that following nudges is the shortest way out, is only tested.
 - Asking changes no game, undo history or tick, in any place.
-- A move that a nudge names is never refused, and the chart's count after it is one fewer than you were told.
-- You're told of a dead end exactly when the chart has no way out, along with the fewest undos that reach a position where it has one.
+- A move that a nudge names is never refused, and leaves you one move closer by the chart. That's checked on every call, by trying the move before naming it.
+- You're told of a dead end exactly when the chart has no way out. The number of undos that you're given is the fewest after which it has one.
 - An answer comes from the chart of the place that you're in. It's only there during play, away from the exit, and it goes when you try a move, undo, restart or try to go back.
 - If a hinge change is named, the bench opens with that change chosen.
 
