@@ -2,7 +2,7 @@
 import colors { ColorSupport }
 import random
 import extra/term_ui as ui
-import extra/tui { Frame, Style }
+import extra/tui { Color, Frame, Style }
 import ./app
 import ./art { Rgb }
 import ./game { Game, Move }
@@ -91,6 +91,46 @@ pub fn Shot.in_palette(frame: Frame, palette: ColorSupport) -> Shot {
   Shot.of(terminal.frame(0))
 }
 
+// Two ways to come down to eight colors. In tmux the game sends 256, and tmux cuts them down. With
+// TERM=linux it sends 16, and each bright one is shown as its ordinary one.
+pub table Setup | palette: ColorSupport {
+  eight_in_tmux | :ansi256
+  eight_direct  | :ansi16
+}
+
+// Which of its eight colors a terminal is sent for each of the 256, as recorded from tmux 3.3a.
+const eight_for_256 = "0123456701234567"
+  + "044444264444226444222644222264222226"
+  + "154444304444226444222644222264222226"
+  + "115444115444330444222644222264222226"
+  + "111544111544111544333744222264222226"
+  + "111154111154111154111154333374222226"
+  + "111115111115111115111115111115333337"
+  + "000000000000777777777777"
+
+const eight_colors: List<Color> = [:black, :red, :green, :yellow, :blue, :magenta, :cyan, :white]
+
+fn among_eight(color: Color) -> Color {
+  if color is :numbered(number) { eight_colors[eight_for_256[number] - '0'] } else { color }
+}
+
+// A frame as it's shown in this setup.
+pub fn Shot.on(frame: Frame, setup: Setup) -> Shot {
+  var shot = Shot.in_palette(frame, setup.palette)
+  for edit row in shot.rows {
+    for edit cell in row {
+      style = cell.1
+      cell.1 = Style {
+        ..style,
+        color: among_eight(style.color),
+        background: among_eight(style.background),
+      }
+    }
+  }
+
+  shot
+}
+
 pub fn Shot.text_at(self, column: Int, row: Int, width: Int) -> Text {
   var text = ""
   for (symbol, _) in @rows[row][column..column + width] { text.push_char(symbol) }
@@ -118,14 +158,28 @@ pub fn Shot.invisible(self) -> Text {
   var symbols = ""
   for row in @rows {
     for (symbol, style) in row {
-      if symbol != ' ' and style.color != :usual and style.color == style.background {
-        symbols.push_char(symbol)
-      }
+      if symbol != ' ' and is_hidden(style) { symbols.push_char(symbol) }
     }
   }
 
   symbols
 }
+
+// The screen's text, with a space for each character that can't be seen.
+pub fn Shot.visible_text(self) -> Text {
+  var text = ""
+  for row in @rows {
+    for (symbol, style) in row {
+      text.push_char(if is_hidden(style) { ' ' } else { symbol })
+    }
+
+    text.push('\n')
+  }
+
+  text
+}
+
+fn is_hidden(style: Style) -> Bool { style.color != :usual and style.color == style.background }
 
 // How a panel should be named wherever it's drawn, with its eyes or its drips.
 pub fn label_of(body: Model, number: Int) -> Text {

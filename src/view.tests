@@ -7,7 +7,7 @@ import ./game
 import ./hinges
 import ./model
 import ./places
-import ./screens { Shot, many_positions }
+import ./screens { Setup, Shot, many_positions }
 
 const up = "\x1b[A"
 const down = "\x1b[B"
@@ -391,6 +391,25 @@ test "all that's drawn in a place or its help can be seen, however few colors th
     expect Shot.in_palette(render(edit session, edit app), palette).invisible() == ""
     session.advance(time_per_panel)
   }
+}
+
+fn shot_on(setup: Setup, place: Size, keys: Str = "") -> Shot {
+  Shot.on(frame_from_title("{down.repeat(place)}\r{keys}"), setup)
+}
+
+test "with eight colors, no character of a place or its help has its background's color" {
+  shot = shot_on(each(Setup.all), each(0..places.all.size), each("", "?"))
+  expect shot.invisible() == ""
+}
+
+test "with eight colors, the rulers, books, gaps, puddles, sponge and exits all show" {
+  setup = each(Setup.all)
+  seen = List.filled_by(places.all.size, place => shot_on(setup, place).visible_text())
+  expect seen[0].count("│╵╵╵") == 12 and seen[0].count("▏▔▏▔") == 18
+  expect seen[2].count("░░░░") == 2 * 42
+  expect seen[3].count("~~") == places.all[3].map.count("~")
+  expect seen[4].contains("°∘°∘")
+  for text in seen { expect text.contains("EXIT") }
 }
 
 // What's said below the room, as one line.
