@@ -84,18 +84,16 @@ pub fn Shot.of(frame: Frame) -> Shot {
   Shot { text: frame.text(), rows }
 }
 
-// A frame as a terminal that has only these colors would show it.
-pub fn Shot.in_palette(frame: Frame, palette: ColorSupport) -> Shot {
-  var display = tui.Display.new(tui.Modes { palette }), terminal = tui.Pane.new(80, 24, 0)
-  _ = terminal.push(display.draw(frame))
-  Shot.of(terminal.frame(0))
-}
-
-// Two ways to come down to eight colors. In tmux the game sends 256, and tmux cuts them down. With
-// TERM=linux it sends 16, and each bright one is shown as its ordinary one.
-pub table Setup | palette: ColorSupport {
-  eight_in_tmux | :ansi256
-  eight_direct  | :ansi16
+// The colors that the game sends, and whether they're then cut down to eight. In tmux it sends 256,
+// whatever the terminal has. With TERM=linux it sends 16, and the bright ones show as ordinary
+// ones.
+pub table Setup | palette: ColorSupport | has_only_eight: Bool {
+  full_color    | :true_color           | false
+  colors_256    | :ansi256              | false
+  colors_16     | :ansi16               | false
+  eight_in_tmux | :ansi256              | true
+  eight_direct  | :ansi16               | true
+  no_color      | :no_color             | false
 }
 
 // Which of its eight colors a terminal is sent for each of the 256, as recorded from tmux 3.3a.
@@ -116,7 +114,11 @@ fn among_eight(color: Color) -> Color {
 
 // A frame as it's shown in this setup.
 pub fn Shot.on(frame: Frame, setup: Setup) -> Shot {
-  var shot = Shot.in_palette(frame, setup.palette)
+  var display = tui.Display.new(tui.Modes { palette: setup.palette })
+  var terminal = tui.Pane.new(frame.columns, frame.rows, 0)
+  _ = terminal.push(display.draw(frame))
+  var shot = Shot.of(terminal.frame(0))
+  if not setup.has_only_eight { return shot }
   for edit row in shot.rows {
     for edit cell in row {
       style = cell.1
@@ -179,7 +181,12 @@ pub fn Shot.visible_text(self) -> Text {
   text
 }
 
-fn is_hidden(style: Style) -> Bool { style.color != :usual and style.color == style.background }
+// The terminal's own colors are taken to be white on black.
+fn is_hidden(style: Style) -> Bool {
+  ink: Color = if style.color is :usual { :white } else { style.color }
+  paper: Color = if style.background is :usual { :black } else { style.background }
+  ink == paper
+}
 
 // How a panel should be named wherever it's drawn, with its eyes or its drips.
 pub fn label_of(body: Model, number: Int) -> Text {

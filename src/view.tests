@@ -1,5 +1,4 @@
 // A Session runs the view with no terminal.
-import colors { ColorSupport }
 import random
 import extra/tui { Frame }
 import ./art
@@ -374,36 +373,38 @@ test "the map says so if every place is finished but a sequin is missing" {
 test "the button tin's wall doesn't look like bare floor on a terminal with 16 colors" {
   var app = App.new(), session = ui.Session.new((80, 24))
   session.send_keys("{down}\r")
-  shot = Shot.in_palette(render(edit session, edit app), :ansi16)
+  shot = Shot.on(render(edit session, edit app), :colors_16)
   floor = shot.style_at(1, 1).background
   wall = shot.style_at(1 + 4 * 6, 1 + 2 * each(2..9))
   expect wall.color != floor or wall.background != floor
 }
 
-test "all that's drawn in a place or its help can be seen, however few colors the terminal has" {
-  palette = each(ColorSupport.ansi16, ColorSupport.ansi256, ColorSupport.true_color)
+test "all that's drawn in a place, on its bench or in its help can be seen, in every setup" {
+  setup = each(Setup.all)
   place = each(0..places.all.size)
   var app = App.new(), session = ui.Session.new((80, 24)), rng = random.new(1)
   wandering = List.filled_by(100, _ => "wasdwasd 123456".char_list()[rng.below(15)])
   session.send_keys("{down.repeat(place)}\r")
   for key in "??{keys_through(place)}r".char_list() + wandering {
     session.send_keys("{key}")
-    expect Shot.in_palette(render(edit session, edit app), palette).invisible() == ""
+    expect Shot.on(render(edit session, edit app), setup).invisible() == ""
     session.advance(time_per_panel)
   }
 }
+
+const eight_color_setups: List<Setup> = [:eight_in_tmux, :eight_direct]
 
 fn shot_on(setup: Setup, place: Size, keys: Str = "") -> Shot {
   Shot.on(frame_from_title("{down.repeat(place)}\r{keys}"), setup)
 }
 
 test "with eight colors, no character of a place or its help has its background's color" {
-  shot = shot_on(each(Setup.all), each(0..places.all.size), each("", "?"))
+  shot = shot_on(each(eight_color_setups), each(0..places.all.size), each("", "?"))
   expect shot.invisible() == ""
 }
 
 test "with eight colors, the rulers, books, gaps, puddles, sponge and exits all show" {
-  setup = each(Setup.all)
+  setup = each(eight_color_setups)
   seen = List.filled_by(places.all.size, place => shot_on(setup, place).visible_text())
   expect seen[0].count("│╵╵╵") == 12 and seen[0].count("▏▔▏▔") == 18
   expect seen[2].count("░░░░") == 2 * 42

@@ -5,21 +5,30 @@ import tasks
 import extra/tui
 
 // `screen` is a terminal emulator, on which the program's output is played.
-pub type Player { child: exec.Child, screen: tui.Pane }
+pub type Player { child: exec.Child, pub readonly screen: tui.Pane }
 
 pub fn Player.start() -> Player {
   program = settings.program("PROGRAM") else panic("PROGRAM isn't set")
+  Player.running(program, rows: 24)
+}
+
+// The command may start the game inside another program, which may need a row for itself.
+pub fn Player.running(
+  command: Command,
+  rows: tui.Dimension,
+  variables: List<exec.EnvVar> = [],
+) -> Player {
   options = exec.Start {
     input: :terminal,
     output: :terminal,
-    rows: 24,
+    rows,
     columns: 80,
+    settings: variables,
     input_permit: exec.any_input(),
   }
 
-  // To pass arguments, write "{program} ARG" in place of `program`.
-  :started(child) = exec.start(program, options) else panic("it didn't start")
-  var player = Player { child, screen: tui.Pane.new(80, 24, 0) }
+  :started(child) = exec.start(command, options) else panic("it didn't start")
+  var player = Player { child, screen: tui.Pane.new(80, rows, 0) }
   player.wait_for("THE CARDBOARD ARMADILLO")
   player
 }
