@@ -14,7 +14,7 @@
 8. A panel of mine that's over a gap is dry, and hinged to one on firm ground.
 9. My tape never goes below none, and no move shuts an open gate.
 10. What the screen says of my body is true, and it only offers ways to curl up that work. At the exit nothing is marked as blocked. Anywhere else, while I'm a cube, a panel has a × exactly when I can't unfold.
-11. Every tile and panel can be seen, however few colors my terminal has.
+11. Every tile, panel and mark can be seen with eight colors, as it can with 16, 256, all or none. README.md says which setups with eight that's known for.
 12. Going to another place never loses or changes an unfinished game or its undo history, and nothing that I do in one place changes another.
 13. A move that a nudge names is never refused, and following the nudges gets me out in exactly the number of moves that I was told. No way is shorter.
 14. I'm told that there's no way out exactly when there is none.

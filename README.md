@@ -11,6 +11,12 @@ There are eight places to get through, each with a sequin to find. Each keeps yo
 
 It's best on a color terminal of at least 80 by 24. On a smaller one the room scrolls, and the hint and the sidebar may be cut short or left out. Under 80 columns, the help begins with the whole hint.
 
+It's tested with all colors, 256, 16 and none, and in two setups with only eight:
+- In tmux with its default settings, on a terminal with `TERM=linux` and no `COLORTERM`.
+- With the game itself given `TERM=linux`, and each bright color shown as its ordinary one.
+
+The game can't know how every terminal cuts colors down. If anything is hard to see in another setup, run `NO_COLOR=1 tmp/main`, since the characters alone tell every tile apart.
+
 | Key | What it does |
 |-|-|
 | Arrows, or `w` `a` `s` `d` | Roll as a cube, or shuffle when flat. On the map, up and down or `w` and `s` choose a place |
@@ -82,7 +88,7 @@ Nudges are read from a chart of the place, which has the fewest moves out from e
 - Which move is named when several tie, by examples, and against a search of the model in two small rooms.
 - That keys typed during a search aren't lost. The time that it takes is only measured: the first nudge took about 0.2 s in the sewing drawer, 0.8 to 1.3 s in the last place and under 0.1 s elsewhere. Later ones in the same place need no search, unless you've asked in another since.
 - What the screen says of the body: each ×, the cube's eyes and color, the flat panels, the sidebar, the key bar and the bench's preview, and that the exit has no landing marks. They're read back and compared with the model, along every place's walkthrough and in random games. That's at 80 by 24, and for the × at four other sizes too.
-- That nothing in a place or the help is drawn in the color of its own background, with 16, 256 or all colors.
+- That nothing in a place, on the bench or in the help is drawn in the color of its own background, in each of the color setups above. That's for every tile on every floor, with each kind of panel and mark on it, and in play, using a table of what tmux 3.3a does. test/eight_colors.stet also looks at each place and its help through a real tmux, if there is one. No real Linux console has been tried.
 - The keys, the messages, the help and the map screen, by examples.
 
 ## What's checked as it runs

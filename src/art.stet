@@ -1,4 +1,8 @@
 // How each tile and panel looks. The characters alone tell them apart, for a screen with no color.
+//
+// With only eight colors, a gray turns black or white, two shades of a hue become one, and tmux
+// makes most dark colors black. An ink has to differ from its paper even then, which board.tests
+// checks.
 import extra/tui { Frame, Style }
 import ./armadillo { Armadillo }
 import ./cube { Panel }
@@ -48,12 +52,16 @@ pub fn Sprite.draw(self, edit frame: Frame, column: Int, row: Int) {
   frame.put(column, row + 1, @bottom, style(@ink, @paper))
 }
 
-const book_covers: List<Rgb> = [(112, 104, 128), (124, 104, 108), (100, 112, 126)]
+// These are just far enough from gray to keep a hue among eight colors.
+const book_covers: List<Rgb> = [(122, 100, 136), (134, 102, 122), (96, 118, 128)]
 
 table button_look(shape: Shape) -> (Str, Rgb) {
   :round  => ("(::)", (255, 150, 50))
   :square => ("[::]", (90, 225, 225))
 }
+
+// What a button or an open gate stands on. It's gray, since the floor may have the button's hue.
+const pad: Rgb = (66, 70, 72)
 
 pub fn tile_sprite(tile: Tile, cell: Cell, mat: Rgb, open_gates: [Shape]) -> Sprite {
   floor = if (cell.x + cell.y) % 2 == 0 { mat } else { mix(mat, white, 4) }
@@ -63,24 +71,24 @@ pub fn tile_sprite(tile: Tile, cell: Cell, mat: Rgb, open_gates: [Shape]) -> Spr
       cover = book_covers[(cell.x * cell.y + cell.x + 2 * cell.y).floor_mod(book_covers.size)]
       sprite("▏▔▏▔", "▏═▏═", mix(cover, (0, 0, 0), 60), cover)
     }
-    :clutter(:reel) => sprite("▜██▛", "▟██▙", (140, 124, 160), floor)
-    :clutter(:ruler) => sprite("│╵╵╵", "____", (60, 60, 56), (140, 140, 128))
+    :clutter(:reel) => sprite("▜██▛", "▟██▙", (166, 156, 178), floor)
+    :clutter(:ruler) => sprite("│╵╵╵", "____", (60, 60, 56), (168, 168, 158))
     :button(shape) => {
       (button, color) = button_look(shape)
-      sprite("    ", button, color, mix(floor, color, 15))
+      sprite("    ", button, color, pad)
     }
     :gate(shape) => {
       (button, color) = button_look(shape)
-      if open_gates.has(shape) { return sprite("┌  ┐", "└  ┘", color, floor) }
+      if open_gates.has(shape) { return sprite("┌  ┐", "└  ┘", color, pad) }
       sprite("╫╫╫╫", button, pencil, color)
     }
-    :gap => sprite("░░░░", "░░░░", (64, 64, 76), (4, 4, 8))
-    :puddle => sprite("    ", " ~~ ", (130, 190, 255), mix((30, 80, 165), floor, 20))
-    :sponge => sprite("°∘°∘", "∘°∘°", (150, 120, 20), (245, 225, 80))
+    :gap => sprite("░░░░", "░░░░", (30, 72, 88), (4, 4, 8))
+    :puddle => sprite("    ", " ~~ ", (150, 236, 250), mix((30, 80, 165), floor, 20))
+    :sponge => sprite("°∘°∘", "∘°∘°", (96, 90, 74), (245, 235, 90))
     :item(:scissors) => sprite("    ", " 8< ", white, mix(floor, (200, 70, 200), 45))
     :item(:tape) => sprite("    ", "(o)_", white, mix(floor, (200, 70, 200), 45))
-    :item(:sequin) => sprite(" ·  ", " ✦· ", (255, 225, 90), floor)
-    :exit => sprite("╭──╮", "EXIT", (20, 70, 30), (150, 235, 150))
+    :item(:sequin) => sprite(" ·  ", " ✦· ", (255, 235, 90), floor)
+    :exit => sprite("╭──╮", "EXIT", (34, 52, 38), (150, 235, 150))
   }
 }
 

@@ -85,7 +85,7 @@ fn ghost(game: Game, body: Armadillo, mat: Rgb, spot: Spot) -> Sprite {
   Sprite {
     top: if fits { "{art.panel_label(body, panel)} " } else { " {panel.number}× " },
     bottom: if game.tile(spot.cell) is :clutter(_) { "    " } else { under.bottom },
-    ink: if art.is_light(paper) { art.pencil } else { art.mix(under.ink, art.white, 70) },
+    ink: if art.is_light(paper) { art.pencil } else { art.white },
     paper,
   }
 }
