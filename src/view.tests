@@ -706,6 +706,37 @@ test "b is refused while it would lose a new game in the exit's place, until tha
   expect screen_after("{refused}{back}{undo_all}{away}b") == screen_after(through_the_mat)
 }
 
+fn undo_here(times: Str) -> Text {
+  "This place has a new game, which going back would lose. Press u {times} first."
+}
+
+fn undo_on_the_mat(times: Str) -> Text {
+  "The cutting mat has a new game, which going back would lose. Go there by the map, and press u "
+    + "{times} first."
+}
+
+fn expect_said(keys: Str, message: Str, moves: Size) {
+  screen = screen_from_title(keys)
+  expect message_of(screen) == message and screen.contains("Moves: {moves} ")
+}
+
+test "a refused b says which place to undo in" {
+  in_the_tin = "{won_the_mat}m\rdms\rdsb"
+  expect_said(in_the_tin, undo_on_the_mat("once"), moves: 2)
+  expect_said("{in_the_tin}mw\rb", undo_here("once"), moves: 1)
+  expect_screen("{in_the_tin}mw\rbub", ["At the exit", "Moves: 25 "])
+  expect_screen("{in_the_tin}mw\rbub\r", ["The button tin", "Moves: 2 "])
+}
+
+test "a refused b counts the presses of u, which take in restarts but not refused moves" {
+  restarted = "{won_the_mat}m\rdrdb"
+  expect_said(restarted, undo_here("3 times"), moves: 1)
+  expect_said("{restarted}ub", undo_here("2 times"), moves: 0)
+  expect_said("{restarted}ubub", undo_here("once"), moves: 1)
+  expect_screen("{restarted}ububub", ["At the exit", "Moves: 25 "])
+  expect_said("{won_the_mat}m\rssssrmss\rb", undo_on_the_mat("4 times"), moves: 0)
+}
+
 test "the help explains b on one line, and the key bar leaves it out" {
   expect screen_after("?")
     .contains("│ u  r  m  b       Undo, restart, go to the map, or go back to the last exit.")
