@@ -737,6 +737,58 @@ test "a refused b counts the presses of u, which take in restarts but not refuse
   expect_said("{won_the_mat}m\rssssrmss\rb", undo_on_the_mat("4 times"), moves: 0)
 }
 
+fn keys_visiting(place: Size) -> Text { "m{"w".repeat(places.all.size)}{"s".repeat(place)}\r" }
+
+// Types these keys, and returns the screen.
+fn typed_into(edit app: App, keys: Str) -> Text {
+  var session = ui.Session.new((80, 24))
+  session.send_keys(keys)
+  render(edit session, edit app).text()
+}
+
+// Knows only what a refusal of b says, and does just that. Returns whether it had to use the map.
+fn obey_refusal(take app: App, said: Str) -> Bool {
+  times = said.cut_text("ress u ").1 else panic("it doesn't say how often to undo: {said}")
+  presses = if times == "once first." {
+    1
+  } else {
+    times.trim_suffix(" times first.").to_int() else panic("that isn't a count: {times}")
+  }
+
+  named = places.all.find_where(place => said.starts_with(place.name))
+  expect (named is not none) == said.contains("Go there by the map")
+  expect named != places.all.find(app.place())
+  if named is some(place) { _ = typed_into(edit app, keys_visiting(place)) }
+
+  _ = typed_into(edit app, "u".repeat(presses - 1))
+  expect not typed_into(edit app, "b").contains("At the exit")
+  expect typed_into(edit app, "ub").contains("At the exit")
+  named is not none
+}
+
+test "in any play, undoing where and as often as a refused b says gets back, and no sooner" {
+  set_time_limit(120s)
+  won = each(0..places.all.size)
+  var app = App.new(), rng = random.new(u64(won)), used_the_map = Set<Bool>()
+  _ = typed_into(edit app, "\r{keys_visiting(won)}{keys_through(won)}m\r")
+  for _ in 0..150 {
+    here = places.all.find(app.place()) else panic("it's in no place")
+    keys: Text = match rng.below(16) {
+      0 => keys_visiting(won)
+      1 => keys_visiting(rng.below(places.all.size))
+      // A new game may have been to the exit too.
+      2 => "r{keys_through(here)}{["u", "r", "m\r"][rng.below(3)]}"
+      3 | 4 | 5 | 6 => "b"
+      else => "{"wasd 6uur".char_list()[rng.below(9)]}"
+    }
+
+    said = message_of(typed_into(edit app, keys))
+    if said.contains("has a new game") { used_the_map.add(obey_refusal(copy app, said)) }
+  }
+
+  expect used_the_map.size == 2
+}
+
 test "the help explains b on one line, and the key bar leaves it out" {
   expect screen_after("?")
     .contains("│ u  r  m  b       Undo, restart, go to the map, or go back to the last exit.")
