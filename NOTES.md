@@ -1,7 +1,7 @@
 # Notes
 
 ## Open questions
-- What should `b` do if I've begun a new game in the place whose exit I left? A place has one game, and the exit's history has to come back exactly, so going back would lose the new game and its moves could never be undone. Rules 12 and 6 forbid that, so for now `b` is refused, from that place or any other. Should it ask whether to give up the new game instead?
+None.
 
 ## Rules that must always hold
 1. My body is always six connected panels that fold into a true cube.
@@ -21,6 +21,7 @@
 15. Asking for a nudge never changes my game, my undo history or my ticks.
 16. When `b` takes me back, that game and its whole undo history are exactly as I left them at the exit.
 17. Going back isn't a move, and changes no tick.
+18. When `b` is refused for a new game, pressing `u` where it says, exactly as often as it says, lets me go back. One press fewer doesn't.
 
 ## Other rules
 - The craft room is a series of places, all open from the start. Nothing is saved when the program ends.
@@ -41,7 +42,8 @@
 - A place that was left with the cube at its exit begins afresh, with nothing to undo, even if it's entered again straight from the map. Only `b` brings the finished game back.
 - In play, `b` goes to the exit that was last left, by Enter or by choosing a place on the map, and keeps the game that it's pressed in. Undoing or restarting at an exit isn't leaving it.
 - Only the last exit is remembered. Going back uses it up, and leaving it again remembers it again. With none, `b` is refused with "There's no exit to go back to."
-- While that exit's place has a new game with anything to undo, even a restart, `b` is refused, names the place and says to undo it all. The exit stays remembered.
+- While that exit's place has a new game with anything to undo, even a restart, `b` is refused, from that place and any other, and never offers to give that game up. The exit stays remembered.
+- In that place, the refusal is "This place has a new game, which going back would lose. Press u 3 times first." From another, it's "The cutting mat has a new game, which going back would lose. Go there by the map, and press u 3 times first." The number counts restarts too, and one is "once".
 - `b` does nothing at an exit, on the bench, on the map, in the help or at the question of whether to quit. The help explains it, and the key bar leaves it out.
 - No refusal follows the player from one place to another.
 - The map takes `w` and `s` just as it takes the up and down arrows.

@@ -25,7 +25,7 @@ The game can't know how every terminal cuts colors down. If anything is hard to 
 | `h` | Move a hinge: the arrows choose what to cut and tape, and Enter does it |
 | `n`, `N` | Ask how many moves it takes to get out, or out with the sequin. Press it again for the next move. If there's no way, it says how far to undo |
 | `u` or Backspace, `r` | Undo, restart this place |
-| `b` | Go back to the exit that you last left, with all of that game to undo. It's refused while a new game in that place has anything to undo |
+| `b` | Go back to the exit that you last left, with all of that game to undo. While a new game in that place has anything to undo, it's refused, and says where to press `u` and how often |
 | `m`, `?`, `q` | Map, help, quit |
 
 The panels are numbered like a die, and panel 1 is the painted face. While you're a cube, the numbers on the floor show where each panel would land, with a red × on any that can't. If that tile is outside the room or scrolled out of sight, the room's border turns red and carries the ×. At the exit nothing is marked.
@@ -71,6 +71,7 @@ Going back to the last exit:
 - Going back gives you exactly that game and history, in that place, and changes no tick.
 - It never loses or changes an unfinished game that has anything to undo, in any place.
 - It's refused exactly when no exit is remembered, or you've begun a new game in that exit's place and it has anything to undo. A refusal changes no game or history, and the exit stays remembered.
+- A refusal for a new game gives that game's place, and the number of undos that leave it with nothing to undo. Both are right for as long as the refusal stands. Putting them into words is only tested.
 
 Nudges are read from a chart of the place, which has the fewest moves out from each position. The proofs say that a nudge agrees with the chart. That the chart is right, and so that following nudges is the shortest way out, is only tested.
 - Asking changes no game, undo history or tick, in any place.
@@ -86,6 +87,7 @@ Nudges are read from a chart of the place, which has the fewest moves out from e
 - That each place needs what its hint says it does, such as a sponge, a moved hinge or one shape. A search tries every way through that does without it. For the water jar's circle, it only tries rolling.
 - That a nudge's count is the fewest moves, that there's a count exactly when there's a way out, and that par is right. The chart is checked against the rules at every position that can be reached, with and without the sequin. test/counts.stet does the first seven places. The last has 11 million positions, so run slow/counts.stet by hand after changing the rules, the chart or that map.
 - Which move is named when several tie, by examples, and against a search of the model in two small rooms.
+- That doing what a refused `b` says lets you go back, and that one press of `u` fewer doesn't. A test reads each refusal from the screen and obeys it, in random play from every place's exit.
 - That keys typed during a search aren't lost. The time that it takes is only measured: the first nudge took about 0.2 s in the sewing drawer, 0.8 to 1.3 s in the last place and under 0.1 s elsewhere. Later ones in the same place need no search, unless you've asked in another since.
 - What the screen says of the body: each ×, the cube's eyes and color, the flat panels, the sidebar, the key bar and the bench's preview, and that the exit has no landing marks. They're read back and compared with the model, along every place's walkthrough and in random games. That's at 80 by 24, and for the × at four other sizes too.
 - That nothing in a place, on the bench or in the help is drawn in the color of its own background, in each of the color setups above. That's for every tile on every floor, with each kind of panel and mark on it, and in play, using a table of what tmux 3.3a does. test/eight_colors.stet also looks at each place and its help through a real tmux, if there is one. No real Linux console has been tried.

@@ -56,6 +56,14 @@ pub type App {
     @last_exit == old @last_exit
   }
   claim if @last_exit is some(exit) { exit.progress.game.is_won() }
+  // For as long as a refusal says where to undo and how often, that's true of the last exit's
+  // place.
+  claim if @refusal is some(:would_lose_this_game(undo_count)) {
+    @last_exit?.place_index == @place_index and undo_count == @history.size
+  }
+  claim if @refusal is some(:would_lose_other_game(index, undo_count)) {
+    @last_exit?.place_index == index and @kept.get(index)?.history.size == undo_count
+  }
   // An answer is only shown during play, and a move that it names is never refused.
   claim @nudge is none or (@screen is :playing and not @game.is_won())
   claim if @nudge?.advice is some(:way_out(_, first)) { @game.refusal_of(first) is none }
@@ -106,6 +114,16 @@ spec fn remembers_last_exit(before: App, after: App) -> Bool {
 
 spec fn App.has_begun(self, index: Size) -> Bool {
   @unfinished_in(index) is some(left) and not left.history.is_empty()
+}
+
+// Says where a place's unfinished game is, and how many undos leave it with nothing to undo.
+spec fn App.new_game_refusal(self, index: Size) -> Refusal? {
+  undo_count = (try @unfinished_in(index)).history.size
+  if index == @place_index {
+    :would_lose_this_game(undo_count)
+  } else {
+    :would_lose_other_game(index, undo_count)
+  }
 }
 
 pub fn App.new() -> App { App { game: Game.start(places.all[0].room()) } }
@@ -164,7 +182,8 @@ pub fn App.go_back(edit self) {
 
   claim @refusal == match old @last_exit {
     none => some(:no_exit_to_go_back_to)
-    some(exit) if (old self).has_begun(exit.place_index) => some(:would_lose_game(exit.place_index))
+    some(exit) if (old self).has_begun(exit.place_index) =>
+      (old self).new_game_refusal(exit.place_index)
     some(_) => none
   }
 
@@ -193,8 +212,14 @@ pub fn App.go_back(edit self) {
     return
   }
 
-  if @can_undo_in(exit.place_index) {
-    @refusal = :would_lose_game(exit.place_index)
+  undo_count = @undo_count_in(exit.place_index)
+  if undo_count > 0 {
+    @refusal = if exit.place_index == @place_index {
+      :would_lose_this_game(undo_count)
+    } else {
+      :would_lose_other_game(exit.place_index, undo_count)
+    }
+
     return
   }
 
@@ -202,9 +227,9 @@ pub fn App.go_back(edit self) {
   (@game, @history, @last_exit) = (exit.progress.game, exit.progress.history, none)
 }
 
-fn App.can_undo_in(self, index: Size) -> Bool {
-  if index == @place_index { return not @history.is_empty() }
-  @kept.get(index) is some(left) and not left.history.is_empty()
+fn App.undo_count_in(self, index: Size) -> Size {
+  if index == @place_index { return @history.size }
+  if @kept.get(index) is some(left) { left.history.size } else { 0 }
 }
 
 // Keeps this game, as the last exit if it's won, and takes up any that was left in that place.

@@ -123,7 +123,9 @@ fn CraftRoom.go_to(edit self, index: Size) {
 
 fn CraftRoom.go_back(edit self) -> Refusal? {
   (index, stack) = @last_exit else return :no_exit_to_go_back_to
-  if @stacks[index].size > 1 { return :would_lose_game(index) }
+  presses = @stacks[index].size - 1
+  if presses > 0 and index == @here { return :would_lose_this_game(presses) }
+  if presses > 0 { return :would_lose_other_game(index, presses) }
   @stacks[index] = stack
   (@here, @last_exit) = (index, none)
   none
@@ -207,7 +209,7 @@ test "play in all the places, in any order, agrees with a stack of models for ea
 test "such play goes back to an exit and is refused, both from its place and from others" {
   var outcomes = Set<Text>()
   for seed in 0..100 { outcomes.add_all(play_everywhere(u64(seed))) }
-  wanted = "no_exit_to_go_back_to went_back went_back_in_its_place would_lose_game "
-    + "would_lose_game_in_its_place"
+  wanted = "no_exit_to_go_back_to went_back went_back_in_its_place would_lose_other_game "
+    + "would_lose_this_game_in_its_place"
   for outcome in wanted.words() { expect outcomes.has(outcome) }
 }

@@ -19,8 +19,16 @@ pub fn explain(refusal: Refusal) -> Text {
     :breaks_body(:falls_apart) => "That would leave you in two pieces."
     :tape_slips(panel) => "Tape won't stick to panel {panel.number} while it's damp."
     :no_exit_to_go_back_to => "There's no exit to go back to."
-    :would_lose_game(index) => "{places.all[index].name} has a new game, which going back would lose. Undo all of that game first."
+    :would_lose_this_game(undo_count) =>
+      "This place has a new game, which going back would lose. Press u {times(undo_count)} first."
+    :would_lose_other_game(index, undo_count) =>
+      "{places.all[index].name} has a new game, which going back would lose. "
+        + "Go there by the map, and press u {times(undo_count)} first."
   }
+}
+
+fn times(count: Size) -> Text {
+  if count == 1 { "once" } else { "{count} times" }
 }
 
 fn explain_snag(panel: Int, snag: Snag) -> Text {

@@ -699,8 +699,9 @@ test "b is refused while it would lose a new game in the exit's place, until tha
   (away, back) = each(("", ""), ("ms\r", "mw\r"))
   begun = "{through_the_mat}m\r{new_game}"
   refused = "{begun}{away}b"
+  times = "{undo_all.size} times"
   expect said_after(refused)
-    == "The cutting mat has a new game, which going back would lose. Undo all of that game first."
+    == if away.is_empty() { undo_here(times) } else { undo_on_the_mat(times) }
   expect screen_after(refused).lines()[..20] == screen_after("{begun}{away}").lines()[..20]
   expect screen_after("{refused}{back}u") == screen_after("{begun}u")
   expect screen_after("{refused}{back}{undo_all}{away}b") == screen_after(through_the_mat)
@@ -774,10 +775,11 @@ test "in any play, undoing where and as often as a refused b says gets back, and
   for _ in 0..150 {
     here = places.all.find(app.place()) else panic("it's in no place")
     keys: Text = match rng.below(16) {
+      _ if app.game.is_won() => "m\r"
       0 => keys_visiting(won)
       1 => keys_visiting(rng.below(places.all.size))
       // A new game may have been to the exit too.
-      2 => "r{keys_through(here)}{["u", "r", "m\r"][rng.below(3)]}"
+      2 => "r{keys_through(here)}{["u", "r"][rng.below(2)]}"
       3 | 4 | 5 | 6 => "b"
       else => "{"wasd 6uur".char_list()[rng.below(9)]}"
     }
