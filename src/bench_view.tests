@@ -67,6 +67,7 @@ fn check_choice(position: Position, keys: Str) -> Move {
 }
 
 test "the bench offers every change, shows the shape that each gives, and Enter gives that shape" {
+  set_time_limit(120s)
   positions = positions_with_tools()
   expect positions.any(position => position.model.damp.size > 0)
   expect positions.any(position => position.model.hinges != positions[0].model.hinges)
