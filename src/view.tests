@@ -178,6 +178,19 @@ test "undo takes back moves but not refusals, and does nothing at the start" {
   expect screen_after("d \x7fuuu") == screen_after("")
 }
 
+test "Backspace undoes when it's sent as byte 8, even at the exit" {
+  expect_screen("\rs\x08", ["Moves: 0 "])
+  expect_screen("{won_the_mat}\x08", ["Moves: 24 "])
+}
+
+test "byte 8 does nothing on the bench, in the help, on the map or when asked whether to quit" {
+  (open, close) = each(("h", "h"), ("?", "?"), ("m", "\r"), ("q", "n"))
+  opened = "sssss\r as5sdd{open}"
+  expect frame_from_title("{opened}\x08").runs() == frame_from_title(opened).runs()
+  expect_screen("{opened}\x08{close}", ["Curled up", "Moves: 7 "])
+  expect_screen("{opened}\x08{close}\x08", ["Curled up", "Moves: 6 "])
+}
+
 test "a restart can be undone" {
   expect screen_after("ddr") == screen_after("")
   expect screen_after("ddrru") == screen_after("dd")
