@@ -191,6 +191,33 @@ test "byte 8 does nothing on the bench, in the help, on the map or when asked wh
   expect_screen("{opened}\x08{close}\x08", ["Curled up", "Moves: 6 "])
 }
 
+// The keys that terminals send in two ways, by their settings or the mode that they were left in.
+table TwoWayKey | usual: Str | other: Str {
+  backspace     | "\x7f"     | "\x08"
+  enter         | "\r"       | "\x1bOM"
+  arrow_up      | "\x1b[A"   | "\x1bOA"
+  arrow_down    | "\x1b[B"   | "\x1bOB"
+  arrow_right   | "\x1b[C"   | "\x1bOC"
+  arrow_left    | "\x1b[D"   | "\x1bOD"
+}
+
+test "on any screen, a key does the same however the terminal sends it" (seed: u64) {
+  var app = App.new(), rng = random.new(seed)
+  _ = typed_into(edit app, ["sssss\r as5sdd", won_the_mat][rng.below(2)])
+  for _ in 0..10 {
+    for key in TwoWayKey.all {
+      var one = copy app, another = copy app
+
+      // The keys after it go back to play, to show a change that another screen would hide.
+      for (usual, other) in [(key.usual, key.other), (escape, escape), ("\r", "\r")] {
+        expect typed_into(edit one, usual) == typed_into(edit another, other)
+      }
+    }
+
+    _ = typed_into(edit app, ["w", "s", " ", "h", "?", "m", "\r", "q", escape][rng.below(9)])
+  }
+}
+
 test "a restart can be undone" {
   expect screen_after("ddr") == screen_after("")
   expect screen_after("ddrru") == screen_after("dd")
