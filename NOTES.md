@@ -58,4 +58,5 @@ None.
 - While a hinge change is named, the bench opens with it chosen. At any other time it opens with the first cut and the first tape.
 - A win gives par, the fewest moves from the place's start, or the fewest with the sequin if that's carried. One move is "1 move", there and in a nudge.
 - An answer comes within a second in the first seven places, and within three in the last, however long the game. Keys typed meanwhile aren't lost, and nothing else waits for a search.
+- Backspace is the same key on every screen, whether it's sent as byte 127 or as byte 8, which is Ctrl-H.
 - Escape is always a key of its own, however soon another follows it. So Alt with a letter, which a terminal sends in the same way, acts as Escape and then that letter.

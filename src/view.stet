@@ -137,7 +137,7 @@ fn play_screen(edit app: App) {
     app.move_on()
   }
 
-  if ui.is_pressed(:char('u'), help: "undo") or ui.is_pressed(:backspace) { app.undo() }
+  if ui.is_pressed(:char('u'), help: "undo") or is_backspace_pressed() { app.undo() }
   if ui.is_pressed(:char('r'), help: "restart") { app.restart() }
   if ui.is_pressed(:char('m'), help: "map") { app.open_map() }
   if ui.is_pressed(:char('?'), help: "help") { app.open_help() }
@@ -156,6 +156,11 @@ fn message(app: App) {
   } else {
     ui.text(app.place().hint)
   }
+}
+
+// Some terminals send Backspace as byte 8, which is Ctrl-H.
+fn is_backspace_pressed() -> Bool {
+  ui.is_pressed(:backspace) or ui.is_pressed(:char('h'), mods: :ctrl)
 }
 
 fn is_steered(direction: Direction) -> Bool {
