@@ -59,4 +59,4 @@ None.
 - A win gives par, the fewest moves from the place's start, or the fewest with the sequin if that's carried. One move is "1 move", there and in a nudge.
 - An answer comes within a second in the first seven places, and within three in the last, however long the game. Keys typed meanwhile aren't lost, and nothing else waits for a search.
 - Backspace is the same key on every screen, whether it's sent as byte 127 or as byte 8, which is Ctrl-H.
-- Escape is always a key of its own, however soon another follows it. So Alt with a letter, which a terminal sends in the same way, acts as Escape and then that letter.
+- Escape with `O` or `[` straight after it is read as the start of a special key, such as an arrow. With any other letter it's a key of its own, however soon that follows. So Alt with such a letter, which a terminal sends in the same way, acts as Escape and then that letter.

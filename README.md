@@ -28,6 +28,8 @@ The game can't know how every terminal cuts colors down. If anything is hard to 
 | `b` | Go back to the exit that you last left, with all of that game to undo. While a new game in that place has anything to undo, it's refused, and says where to press `u` and how often |
 | `m`, `?`, `q` | Map, help, quit |
 
+Escape closes the help, the bench or the question of whether to quit. But Escape with `O` or `[` straight after it is read as the start of a special key, since the arrows begin with the same two bytes. So Alt-Shift-O and Alt-[ do nothing, and a key that arrives with them may be lost.
+
 The panels are numbered like a die, and panel 1 is the painted face. While you're a cube, the numbers on the floor show where each panel would land, with a red × on any that can't. If that tile is outside the room or scrolled out of sight, the room's border turns red and carries the ×. At the exit nothing is marked.
 
 - A panel can hang over a gap if it's dry and hinged to a panel on firm ground.

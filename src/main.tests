@@ -2,6 +2,7 @@
 import sockets { FakeSignals }
 import system { FakeEnv, FakeLog, FakeStdin, FakeStdout }
 import unix { FakeTerminal }
+import extra/tui
 
 with Env = FakeEnv.new(),
   Log = FakeLog.new(),
@@ -50,4 +51,31 @@ test "an Escape that's typed ahead isn't lost, and nor is the key after it" {
   Stdin.after(1s, "\rn?\x1bq")
   Stdin.after(2s, "\x03")
   expect main() == 0
+}
+
+// Sends each group of keys a second after the one before, and returns the last screen.
+fn screen_after(groups: [Str]) -> Text {
+  run_as_written()
+  for index, keys in groups { Stdin.after(1s * (index + 1), keys) }
+  Stdin.after(1s * (groups.size + 1), "\x03")
+  expect main() == 130
+
+  var pane = tui.Pane.new(80, 24, 0)
+  _ = pane.push(Stdout.out.cut_bytes(leave_full_screen).0)
+  pane.frame(0).text()
+}
+
+const leave_full_screen = "\x1b[?1049l"
+
+test "Escape with O or [ straight after it begins a special key, and doesn't close the help" {
+  expect screen_after(["\r?", each("\x1bO", "\x1b[")]).contains("How to play")
+}
+
+test "a second later, Escape with a letter is two keys again" {
+  expect screen_after(["\r?", "\x1bO", "\x1bd"]).contains("Moves: 1 ")
+}
+
+test "an arrow that's sent after those is still an arrow" {
+  screen = screen_after(["\r?", "\x1bO", "\x1bd", "\x1b[B"])
+  expect screen.contains("Moves: 2 ") and screen.contains("(5)")
 }
