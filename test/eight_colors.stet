@@ -6,10 +6,11 @@ import extra/tui { Frame }
 import /src/places
 import ./player { Player }
 
-// These are tmux's default settings, except that its server ends with this script.
+// These are tmux's default settings, except that its server ends with this script. Each run has its
+// own socket, since the last one's server may still be on its way out.
 fn in_tmux(shell_line: Str) -> Player {
-  words =
-    "-u -S socket -f /dev/null set -g destroy-unattached on ; new".words().map(word => "{word}")
+  options = "-u -S socket{Random.below(1 << 30)} -f /dev/null set -g destroy-unattached on ; new"
+  words = options.words().map(word => "{word}")
   variables: List<exec.EnvVar> = [
     exec.EnvVar { name: "TERM", value: "linux" },
     exec.EnvVar { name: "SHELL", value: "/bin/sh" },
