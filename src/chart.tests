@@ -1,32 +1,30 @@
+import ./game { played_on }
 import ./places
 
-// The fewest moves out after these ones, without and with the sequin. The map has a space between
-// its rows.
-fn fewest_after(map: Str, script: Str) -> (Size?, Size?) {
-  var played = Game.start(Room.parse(map.replace(" ", "\n")))
+// The fewest moves out, without and with the sequin.
+fn fewest_from(played: Game) -> (Size?, Size?) {
   chart = Chart.of(played.room)
-  for move in game.moves(script) { played = played.after(move) }
   (chart.fewest_moves(played, :out), chart.fewest_moves(played, :out_with_sequin))
 }
 
 test "the count is from where the armadillo is, and the sequin may be behind it or carried" {
-  expect fewest_after("$@.E", "") == (2, 4)
-  expect fewest_after("$@.E", "E") == (1, 5)
-  expect fewest_after("$@.E", "WE") == (2, 2)
-  expect fewest_after("$@.E", "WEEE") == (0, 0)
-  expect fewest_after("$@.E", "EE") == (0, none)
+  expect fewest_from(played_on("$@.E")) == (2, 4)
+  expect fewest_from(played_on("$@.E", "E")) == (1, 5)
+  expect fewest_from(played_on("$@.E", "WE")) == (2, 2)
+  expect fewest_from(played_on("$@.E", "WEEE")) == (0, 0)
+  expect fewest_from(played_on("$@.E", "EE")) == (0, none)
 }
 
 test "no way leads through clutter, a shut gate or the exit, or puts the paint in a puddle" {
-  expect fewest_after(each("@#E", "@AE", "@.~E"), "") == (none, none)
-  expect fewest_after("@E$", "") == (1, none)
+  expect fewest_from(played_on(each("@#E", "@AE", "@.~E"))) == (none, none)
+  expect fewest_from(played_on("@E$")) == (1, none)
 }
 
 test "a damp bridge is a dead end, unless there's a sponge" {
   map = "#E# ::: .@. #.# #.# #*# #.# #.# #.# #~#"
-  expect fewest_after(map, "SSSSSSS").0 == 8
-  expect fewest_after(map.replace("*", "."), "SSSSSSS").0 is none
-  expect fewest_after(map.replace("*", "."), "SSSSSS").0 == 7
+  expect fewest_from(played_on(map, "SSSSSSS")).0 == 8
+  expect fewest_from(played_on(map.replace("*", "."), "SSSSSSS")).0 is none
+  expect fewest_from(played_on(map.replace("*", "."), "SSSSSS")).0 == 7
 }
 
 test "the fewest moves from the start of each place are its pars" {

@@ -26,8 +26,10 @@ fn Game.play(self, script: Str) -> Game {
   game
 }
 
-// Starts a game on a map that has a space between its rows.
-fn on(map: Str) -> Game { Game.start(Room.parse(map.replace(" ", "\n"))) }
+fn on(rows: Str) -> Game { Game.start(Room.parse(room.map_from(rows))) }
+
+// The game after these moves on a small map, for other modules' tests.
+pub fn played_on(rows: Str, script: Str = "") -> Game { on(rows).play(script) }
 
 fn Game.cell_of(self, panel: Panel) -> Cell? {
   @armadillo.footprint().first_where(spot => spot.panel() == panel)?.cell

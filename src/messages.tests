@@ -2,8 +2,8 @@ import ./screens
 
 // Returns what the screen says below the room after these keys, on a map with a space between rows.
 // Par is the first place's, whatever the map.
-fn said(map: Str, keys: Str) -> Text {
-  screens.Position.start(map.replace(" ", "\n")).shot(keys).line(20).trim()
+fn said(rows: Str, keys: Str) -> Text {
+  screens.Position.start(room.map_from(rows)).shot(keys).line(20).trim()
 }
 
 test said {

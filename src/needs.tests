@@ -1,4 +1,5 @@
 import random
+import ./game { played_on }
 import ./model { random_move, yard }
 
 fn random_needs(edit rng: random.Rng) -> Needs {
@@ -23,16 +24,16 @@ test "needs are met after a move just when those that were worked out for before
   }
 }
 
-fn needs_after(map: Str, script: Str) -> Needs? {
-  var played = Game.start(Room.parse(map.replace(" ", "\n")))
-  for move in game.moves(script) { played = played.after(move) }
+// What a way out needs beforehand, if its last move lands as this game's did.
+fn needs_to_land(played: Game) -> Needs? {
   Needs.at_exit().before_landing(Landing.of(played.room, played.armadillo))
 }
 
 test "a panel has to be dry to hang over a gap" {
-  expect needs_after("... ::: .@. ...", "U") == Needs { dry: Panels.only(:two), sequin: true }
+  expect needs_to_land(played_on("... ::: .@. ...", "U"))
+    == Needs { dry: Panels.only(:two), sequin: true }
 }
 
 test "a way that passes the sequin doesn't need it beforehand" {
-  expect needs_after("@$", "E") == Needs { dry: Panels {}, sequin: false }
+  expect needs_to_land(played_on("@$", "E")) == Needs { dry: Panels {}, sequin: false }
 }

@@ -51,7 +51,7 @@ const small_rooms = ["#E# ::: .@. #.# #$# #~#", "#.### a.### x@tAE #a~## #$*##"]
 
 test "the advice agrees with a search of the model, along random games" {
   set_time_limit(120s)
-  map = each(small_rooms).replace(" ", "\n")
+  map = room.map_from(each(small_rooms))
   goal = each(Goal.all)
   start = Game.start(Room.parse(map))
   chart = Chart.of(start.room)

@@ -71,7 +71,7 @@ pub fn needs(map: Str, is_wanted: fn(Game, Move, Game) -> Bool) -> Bool {
   fewest_moves(map, (before, move, after) => not is_wanted(before, move, after)) is none
 }
 
-fn fewest_moves_on(rows: Str) -> Size? { fewest_moves(rows.replace(" ", "\n"), (_, _, _) => true) }
+fn fewest_moves_on(rows: Str) -> Size? { fewest_moves(room.map_from(rows), (_, _, _) => true) }
 
 test "the search finds the shortest way, whichever kinds of move it takes" {
   expect fewest_moves_on("@.E") == 2
