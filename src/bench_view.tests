@@ -3,7 +3,8 @@ import ./board
 import ./game { Move }
 import ./hinges
 import ./model { Model }
-import ./screens { Position, Shot, many_positions }
+import ./positions { Position, many_positions }
+import ./screens { Shot }
 import ./sidebar
 
 const cut_row = 20

@@ -2,10 +2,10 @@
 import ./art
 import ./model { Die, Model, Vector }
 import ./places
+import ./positions { many_cubes, many_positions, many_wins }
 import ./room { Room }
-import ./screens {
-  Position, Setup, Shot, color_of, label_of, many_cubes, many_positions, many_wins,
-}
+import ./screens { Shot, color_of, label_of }
+import ./terminals { Setup, invisible, shown_on }
 
 // At 80 by 24 a whole place fits inside the border, without scrolling.
 fn is_on_screen(die: Die) -> Bool { 0 <= die.x < 14 and 0 <= die.y < 9 }
@@ -233,5 +233,5 @@ test "every tile, and every kind of panel or mark on it, can be seen on any floo
   // Each style only needs to be looked at once.
   var samples = Frame.new((24, drawn.size))
   for row, sample in drawn.entry_list() { samples.put(0, row, sample.value, sample.key) }
-  for setup in Setup.all { expect Shot.on(samples, setup).invisible() == "" }
+  for setup in Setup.all { expect invisible(shown_on(samples, setup)) == "" }
 }

@@ -1,9 +1,9 @@
-import ./screens
+import ./positions { Position }
 
 // Returns what the screen says below the room after these keys, on a map with a space between rows.
 // Par is the first place's, whatever the map.
 fn said(rows: Str, keys: Str) -> Text {
-  screens.Position.start(room.map_from(rows)).shot(keys).line(20).trim()
+  Position.start(room.map_from(rows)).shot(keys).line(20).trim()
 }
 
 test said {

@@ -1,6 +1,7 @@
 // Reads the sidebar back from the screen, at many positions, and compares it with the model.
 import ./model { Model, down }
-import ./screens { Shot, color_of, label_of, many_cubes, many_positions, many_wins }
+import ./positions { many_cubes, many_positions, many_wins }
+import ./screens { Shot, color_of, label_of }
 
 // Where the text inside the sidebar's border is, at 80 by 24.
 const left = 60

@@ -6,7 +6,9 @@ import ./game
 import ./hinges
 import ./model
 import ./places
-import ./screens { Setup, Shot, many_positions }
+import ./positions { many_positions }
+import ./screens { Shot }
+import ./terminals { Setup, invisible, shown_on, visible_text }
 
 const up = "\x1b[A"
 const down = "\x1b[B"
@@ -413,7 +415,7 @@ test "the map says so if every place is finished but a sequin is missing" {
 test "the button tin's wall doesn't look like bare floor on a terminal with 16 colors" {
   var app = App.new(), session = ui.Session.new((80, 24))
   session.send_keys("{down}\r")
-  shot = Shot.on(render(edit session, edit app), :colors_16)
+  shot = shown_on(render(edit session, edit app), :colors_16)
   floor = shot.style_at(1, 1).background
   wall = shot.style_at(1 + 4 * 6, 1 + 2 * each(2..9))
   expect wall.color != floor or wall.background != floor
@@ -427,7 +429,7 @@ test "all that's drawn in a place, on its bench or in its help can be seen, in e
   session.send_keys("{down.repeat(place)}\r")
   for key in "??{keys_through(place)}r".char_list() + wandering {
     session.send_keys("{key}")
-    expect Shot.on(render(edit session, edit app), setup).invisible() == ""
+    expect invisible(shown_on(render(edit session, edit app), setup)) == ""
     session.advance(time_per_panel)
   }
 }
@@ -435,17 +437,17 @@ test "all that's drawn in a place, on its bench or in its help can be seen, in e
 const eight_color_setups: List<Setup> = [:eight_in_tmux, :eight_direct]
 
 fn shot_on(setup: Setup, place: Size, keys: Str = "") -> Shot {
-  Shot.on(frame_from_title("{down.repeat(place)}\r{keys}"), setup)
+  shown_on(frame_from_title("{down.repeat(place)}\r{keys}"), setup)
 }
 
 test "with eight colors, no character of a place or its help has its background's color" {
   shot = shot_on(each(eight_color_setups), each(0..places.all.size), each("", "?"))
-  expect shot.invisible() == ""
+  expect invisible(shot) == ""
 }
 
 test "with eight colors, the rulers, books, gaps, puddles, sponge and exits all show" {
   setup = each(eight_color_setups)
-  seen = List.filled_by(places.all.size, place => shot_on(setup, place).visible_text())
+  seen = List.filled_by(places.all.size, place => visible_text(shot_on(setup, place)))
   expect seen[0].count("│╵╵╵") == 12 and seen[0].count("▏▔▏▔") == 18
   expect seen[2].count("░░░░") == 2 * 42
   expect seen[3].count("~~") == places.all[3].map.count("~")
