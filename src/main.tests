@@ -54,7 +54,7 @@ test "an Escape that's typed ahead isn't lost, and nor is the key after it" {
 }
 
 // Sends each group of keys a second after the one before, and returns the last screen.
-fn screen_after(groups: [Str]) -> Text {
+fn terminal_after(groups: [Str]) -> Text {
   run_as_written()
   for index, keys in groups { Stdin.after(1s * (index + 1), keys) }
   Stdin.after(1s * (groups.size + 1), "\x03")
@@ -68,14 +68,14 @@ fn screen_after(groups: [Str]) -> Text {
 const leave_full_screen = "\x1b[?1049l"
 
 test "Escape with O or [ straight after it begins a special key, and doesn't close the help" {
-  expect screen_after(["\r?", each("\x1bO", "\x1b[")]).contains("How to play")
+  expect terminal_after(["\r?", each("\x1bO", "\x1b[")]).contains("How to play")
 }
 
 test "a second later, Escape with a letter is two keys again" {
-  expect screen_after(["\r?", "\x1bO", "\x1bd"]).contains("Moves: 1 ")
+  expect terminal_after(["\r?", "\x1bO", "\x1bd"]).contains("Moves: 1 ")
 }
 
 test "an arrow that's sent after those is still an arrow" {
-  screen = screen_after(["\r?", "\x1bO", "\x1bd", "\x1b[B"])
+  screen = terminal_after(["\r?", "\x1bO", "\x1bd", "\x1b[B"])
   expect screen.contains("Moves: 2 ") and screen.contains("(5)")
 }

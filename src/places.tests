@@ -2,7 +2,7 @@ import ./armadillo { Armadillo }
 import ./cube { Panel, Pose }
 import ./game { Game }
 import ./grid { Cell, Direction }
-import ./search { fewest_moves, needs }
+import ./search { fewest_moves, is_unavoidable }
 
 // A way through each place that picks up its sequin, in the notation of `game.moves`.
 pub const walkthroughs: List<Text> = [
@@ -61,15 +61,15 @@ test "the search gets through every place, at least as quickly as its walkthroug
 
 test "the cutting mat needs unfolding, to open its gate" {
   map = map_of("The cutting mat")
-  expect needs(map, (_, move, _) => move is :unfold)
-  expect needs(map, (_, _, after) => after.open_gates.has(:round))
+  expect is_unavoidable(map, (_, move, _) => move is :unfold)
+  expect is_unavoidable(map, (_, _, after) => after.open_gates.has(:round))
 }
 
 test "the button tin needs both gates, and a shape that's been turned by rolling" {
   map = map_of("The button tin")
-  expect needs(map, (_, _, after) => after.open_gates.has(:round))
-  expect needs(map, (_, _, after) => after.open_gates.has(:square))
-  expect needs(
+  expect is_unavoidable(map, (_, _, after) => after.open_gates.has(:round))
+  expect is_unavoidable(map, (_, _, after) => after.open_gates.has(:square))
+  expect is_unavoidable(
     map,
     (_, move, after) => move is :unfold and after.armadillo.base.pose != Pose.upright(),
   )
@@ -77,15 +77,15 @@ test "the button tin needs both gates, and a shape that's been turned by rolling
 
 test "the table's edge needs the long neck over a gap, and curling up on another panel" {
   map = map_of("The table's edge")
-  expect needs(map, (_, _, after) => is_over_gap(after, :two))
-  expect needs(map, (before, move, after) => {
+  expect is_unavoidable(map, (_, _, after) => is_over_gap(after, :two))
+  expect is_unavoidable(map, (before, move, after) => {
     move is :curl_on(_) and after.armadillo.base.cell != before.armadillo.base.cell
   })
 }
 
 test "the spilled water jar needs wading, and a detour to keep the paint dry" {
   map = map_of("The spilled water jar")
-  expect needs(map, (_, _, after) => not after.armadillo.damp.is_empty())
+  expect is_unavoidable(map, (_, _, after) => not after.armadillo.damp.is_empty())
   careful = fewest_moves(map, (_, _, _) => true) else panic("there's no way through")
   direct = fewest_moves(map.replace("~", "."), (_, move, _) => move is :go(_)) else panic("no way")
   expect careful > direct
@@ -109,20 +109,20 @@ test "the spilled water jar's puddles make a cube roll around in a circle" {
 
 test "the draining board needs a bridge, and a sponge to dry it" {
   map = map_of("The draining board")
-  expect needs(map, (_, _, after) => Panel.all.any(panel => is_over_gap(after, panel)))
+  expect is_unavoidable(map, (_, _, after) => Panel.all.any(panel => is_over_gap(after, panel)))
   expect fewest_moves(map.replace("*", "."), (_, _, _) => true) is none
 }
 
 test "the sewing drawer needs a hinge moved, and its gate opened by a shape that's no cross" {
   map = map_of("The sewing drawer")
-  expect needs(map, (_, move, _) => move is :move_hinge(_, _))
-  expect needs(map, (before, _, after) => {
+  expect is_unavoidable(map, (_, move, _) => move is :move_hinge(_, _))
+  expect is_unavoidable(map, (before, _, after) => {
     after.open_gates != before.open_gates and not is_cross(after.armadillo)
   })
 }
 
 test "the high shelf needs a line of four that isn't a cross, laid over the gap in one go" {
-  expect needs(dry_map_of("The high shelf"), (_, move, after) => {
+  expect is_unavoidable(dry_map_of("The high shelf"), (_, move, after) => {
     columns = after.armadillo.footprint().map(spot => spot.cell.x)
     spans_gap = columns.has(8) and columns.has(11)
     move is :unfold
@@ -133,7 +133,7 @@ test "the high shelf needs a line of four that isn't a cross, laid over the gap 
 }
 
 test "the open door needs both strips of tape" {
-  expect needs(
+  expect is_unavoidable(
     dry_map_of("The open door"),
     (_, _, after) => after.found(:tape) - after.tape_left() == 2,
   )
@@ -146,7 +146,7 @@ test "the open door's buttons are five tiles from end to end" {
 }
 
 test "the open door needs its gate opened by two rows of three" {
-  expect needs(dry_map_of("The open door"), (before, _, after) => {
+  expect is_unavoidable(dry_map_of("The open door"), (before, _, after) => {
     after.open_gates != before.open_gates and row_sizes(after.armadillo) == [3, 3]
   })
 }

@@ -67,7 +67,7 @@ pub fn fewest_moves(map: Str, allows: fn(Game, Move, Game) -> Bool) -> Size? {
 }
 
 // Whether every way through a map makes a move that `is_wanted` picks out.
-pub fn needs(map: Str, is_wanted: fn(Game, Move, Game) -> Bool) -> Bool {
+pub fn is_unavoidable(map: Str, is_wanted: fn(Game, Move, Game) -> Bool) -> Bool {
   fewest_moves(map, (before, move, after) => not is_wanted(before, move, after)) is none
 }
 

@@ -14,16 +14,16 @@ import ../src/net { Spot }
 import ../src/room { Item, Room, Shape }
 
 // A whole game apart from its count of moves. `facts` has a bit for each thing that may be so.
-data Position { base: Spot, tape_left: Int, facts: u64 }
+data Fingerprint { base: Spot, tape_left: Int, facts: u64 }
 
-fn Position.of(game: Game, item_cells: [Cell]) -> Position {
+fn Fingerprint.of(game: Game, item_cells: [Cell]) -> Fingerprint {
   body = game.armadillo
   var facts = u64(body.is_flat)
   for pair in hinges.all_pairs { facts = 2 * facts + u64(body.hinges.pairs.has(pair)) }
   for panel in Panel.all { facts = 2 * facts + u64(body.damp.has(panel)) }
   for shape in Shape.all { facts = 2 * facts + u64(game.open_gates.has(shape)) }
   for cell in item_cells { facts = 2 * facts + u64(game.tile(cell) is :item(_)) }
-  Position { base: body.base, tape_left: game.tape_left(), facts }
+  Fingerprint { base: body.base, tape_left: game.tape_left(), facts }
 }
 
 fn games_after(game: Game) -> List<Game> {
@@ -49,18 +49,18 @@ pub fn check_every_position(name: Str, room: Room) {
   start = Game.start(room)
   chart = Chart.of(start.room)
   item_cells = Item.all.flat_map(item => room.cells_with(:item(item)))
-  var waiting = Deque<Game>(), seen = Set.of([Position.of(start, item_cells)])
+  var waiting = Deque<Game>(), seen = Set.of([Fingerprint.of(start, item_cells)])
   waiting.push_back(start)
   while waiting.pop_front() is some(game) {
     next_games = games_after(game)
     for goal in Goal.all {
       if chart.fewest_moves(game, goal) != true_count(chart, game, next_games, goal) {
-        panic("{name}: the count for {goal} is wrong at {Position.of(game, item_cells)}")
+        panic("{name}: the count for {goal} is wrong at {Fingerprint.of(game, item_cells)}")
       }
     }
 
     for next in take next_games {
-      if seen.add(Position.of(next, item_cells)) { waiting.push_back(next) }
+      if seen.add(Fingerprint.of(next, item_cells)) { waiting.push_back(next) }
     }
   }
 
