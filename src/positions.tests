@@ -1,13 +1,12 @@
 // Positions from many games, for tests that compare what the screen says with the model.
 import random
-import extra/term_ui as ui
 import ./app
 import ./game { Game, Move }
+import ./keyboard { Sitting }
 import ./model { Model, random_move }
 import ./places
 import ./room { Room }
 import ./screens { Shot }
-import ./view
 
 // One moment of a game, as the real rules and the model each have it.
 pub data Position { game: Game, model: Model }
@@ -23,9 +22,8 @@ fn Position.after(self, move: Move) -> Position? {
 
 // Returns the screen after these keys are typed at this position.
 pub fn Position.shot(self, keys: Str = "", size: (Int, Int) = (80, 24)) -> Shot {
-  var playing = app.playing(@game), session = ui.Session.new(size)
-  session.send_keys(keys)
-  Shot.of(view.render(edit session, edit playing))
+  var sitting = Sitting.new(app.playing(@game), size)
+  sitting.press(keys)
 }
 
 fn positions_along(map: Str, script: Str) -> List<Position> {

@@ -11,6 +11,10 @@ pub fn Shot.of(frame: Frame) -> Shot {
   Shot { text: frame.text(), rows }
 }
 
+pub fn Shot.expect_texts(self, wanted: [Str]) {
+  for text in wanted { expect @text.contains(text) }
+}
+
 pub fn Shot.text_at(self, column: Int, row: Int, width: Int) -> Text {
   var text = ""
   for (symbol, _) in @rows[row][column..column + width] { text.push_char(symbol) }

@@ -18,7 +18,7 @@ const left = "\x1b[D"
 // A way through the cutting mat, without its sequin.
 const through_the_mat = "sd 1dwwwwddssddw 1s 1saaa"
 
-pub fn render(edit session: ui.Session, edit app: App) -> Frame {
+fn render(edit session: ui.Session, edit app: App) -> Frame {
   session.render((edit provider) => with ui.View = edit provider { show(edit app) })
 }
 
@@ -83,23 +83,6 @@ test "the screen shows the place, the cube and where it would unfold" {
 test "the arrows do the same as the letters" {
   expect screen_after("{right}{down}{left}{left}{up}") == screen_after("dsaaw")
   expect screen_after("d") != screen_after("")
-}
-
-test "w and s do the same on the map as the up and down arrows, even where it scrolls" {
-  size = each((80, 24), (50, 10))
-  letters = "wssswwwwsssssssssww"
-  for typed in 0..=letters.size {
-    keys = letters[..typed]
-    arrows = keys.replace("w", up).replace("s", down)
-    expect frame_from_title(keys, size).runs() == frame_from_title(arrows, size).runs()
-    expect screen_from_title("{keys}\r", size) == screen_from_title("{arrows}\r", size)
-  }
-
-  expect screen_from_title("ssw\r").contains("The button tin")
-}
-
-test "w and s leave the map alone while it's asking whether to quit" {
-  expect screen_after("dmqssw{down}n\r") == screen_after("d")
 }
 
 test "Space unfolds and curls up again, and a number curls up on that panel" {
@@ -229,13 +212,6 @@ test "opening a gate is announced" {
   expect screen_after("sd 1dwwwwddssddw ").contains("The round buttons open their gate")
 }
 
-test "the whole game can be played from the keyboard" {
-  var keys = "\r"
-  for place in 0..places.all.size { keys.add("{keys_through(place)}\r") }
-  ending = screen_from_title(keys)
-  expect ending.contains("every sequin") and ending.count("✓") == places.all.size
-}
-
 test "the armadillo waits at the exit until Enter" {
   expect screen_after("{keys_through(0)}d ").contains("You're through in 29 moves, with the sequin")
   expect screen_after("{keys_through(0)}\r") == screen_after("", place: 1)
@@ -341,38 +317,6 @@ test "the chosen pair stays in view on a narrow screen" {
   expect screen_with_tools("hsa", size: (36, 16)).contains("[4-5]")
 }
 
-test "a place can be finished without its sequin" {
-  map = screen_after(keys_playing(0, "SEU1 ENNNNEESSEENU1 SU1 SWWW") + "m")
-  expect map.contains("✓   The cutting mat") and not map.contains("✦")
-}
-
-test "the help fits on the screen, and closing it goes back to the game" {
-  expect screen_after("d?").contains("arrows or wasd") and screen_after("d?").contains("as a cube")
-  expect screen_after("d?d?") == screen_after("d")
-}
-
-// The words inside the help's border, without its scroll bar, as one line.
-fn help_words(screen: Str) -> Text {
-  inside = screen.lines().filter(line => line.contains("│")).join(" ")
-  inside.replace("│", " ").replace("┃", " ").words().list().join(" ")
-}
-
-test "at 50 by 16 the help begins with the whole hint, and still scrolls to its end" {
-  top = help_words(screen_after("?", place: 1, size: (50, 16)))
-  expect top.starts_with("The face that you stop on")
-  expect top.contains("press a panel's number to curl up on it.")
-  expect not top.contains("Reach it as a cube.")
-  expect screen_after("?{down.repeat(50)}", place: 1, size: (50, 16))
-    .contains("Reach it as a cube.")
-}
-
-test "the help begins with the place's whole hint just when there are under 80 columns" {
-  place = each(0..places.all.size)
-  size = each((24, 24), (50, 16), (79, 24), (80, 16), (80, 24), (81, 24), (120, 40))
-  opening = if size.0 < 80 { "{places.all[place].hint} arrows" } else { "arrows" }
-  expect help_words(screen_after("?", place, size)).starts_with(opening)
-}
-
 test "the panels open one at a time" {
   var app = App.new(), session = ui.Session.new((80, 24))
   session.send_keys("\r ")
@@ -399,17 +343,6 @@ test "no keys crash any screen, at any size" (choices: List<u8>, columns: u8, ro
     _ = render(edit session, edit app)
     if session.has_quit() { return }
   }
-}
-
-test "a place and its sequin stay ticked when the last move is undone" {
-  expect screen_after("{keys_through(0)}um").contains("✓ ✦ The cutting mat")
-  expect screen_after("{keys_through(0)}rm").count("✓") == 1
-}
-
-test "the map says so if every place is finished but a sequin is missing" {
-  var keys = "\r{keys_playing(0, "SEU1 ENNNNEESSEENU1 SU1 SWWW")}\r"
-  for place in 1..places.all.size { keys.add("{keys_through(place)}\r") }
-  expect screen_from_title(keys).contains("there are sequins still to find")
 }
 
 test "the button tin's wall doesn't look like bare floor on a terminal with 16 colors" {
@@ -577,14 +510,6 @@ test "n and N do nothing on the bench, on the map or in the help, and the key ba
   expect screen_with_tools("{open}{key}") == screen_with_tools(open)
   expect screen_with_tools("{open}{key}{close}") == screen_with_tools("")
   expect not key_bar_of(screen_with_tools(open)).contains("nudge")
-}
-
-test "the help explains n and N, and needs no scrolling at 80 by 24" {
-  screen = screen_after("?")
-  expect screen.contains(
-    "│ n  N             Ask the way out (N: with the sequin). Twice names a move."
-  )
-  expect screen.contains("Reach it as a cube.") and not screen.contains("┃")
 }
 
 // Enters a place, and expects what's shown after each group of keys. That's all one game, so the
@@ -833,8 +758,6 @@ test "in any play, undoing where and as often as a refused b says gets back, and
   expect used_the_map.size == 2
 }
 
-test "the help explains b on one line, and the key bar leaves it out" {
-  expect screen_after("?")
-    .contains("│ u  r  m  b       Undo, restart, go to the map, or go back to the last exit.")
+test "the key bar leaves b out" {
   expect key_bar_of(screen_from_title("{won_the_mat}\r")) == key_bar_of(screen_after(""))
 }
