@@ -1,7 +1,7 @@
 // How each tile and panel looks. The characters alone tell them apart, for a screen with no color.
 //
 // With only eight colors, a gray turns black or white, two shades of a hue become one, and tmux
-// makes most dark colors black. An ink has to differ from its paper even then, which board.tests
+// makes most dark colors black. An ink has to differ from its paper even then, which art.tests
 // checks.
 import extra/tui { Frame, Style }
 import ./armadillo { Armadillo }

@@ -3,9 +3,7 @@ import ./art
 import ./model { Die, Model, Vector }
 import ./places
 import ./positions { many_cubes, many_positions, many_wins }
-import ./room { Room }
 import ./screens { Shot, color_of, label_of }
-import ./terminals { Setup, invisible, shown_on }
 
 // At 80 by 24 a whole place fits inside the border, without scrolling.
 fn is_on_screen(die: Die) -> Bool { 0 <= die.x < 14 and 0 <= die.y < 9 }
@@ -177,61 +175,4 @@ test "every other tile is drawn as the map has it, but for open gates and items 
       }
     }
   }
-}
-
-// A field of one symbol with a bare tile in its middle, before and after the gates have opened. It
-// comes in two widths, since the floor is checkered.
-fn fields_of(symbol: Char) -> List<(Game, Cell)> {
-  var fields = List<(Game, Cell)>()
-  for middle in [2, 3] {
-    left = "_".repeat(middle)
-    around = "{left}___\n".repeat(2)
-    map = "{around}{left}.__\n{around}@ab{".".repeat(middle)}".replace("_", "{symbol}")
-    shut = Game.start(Room.parse(map))
-    for game in [shut, shut.after(:go(:east)).after(:go(:east))] {
-      fields.push((game, Cell { x: middle, y: 2 }))
-    }
-  }
-
-  fields
-}
-
-// Curled and flat, dry and damp, and with the painted face on top, to one side and underneath.
-fn bodies_at(cell: Cell) -> List<Armadillo> {
-  var bodies = List<Armadillo>(), pose = cube.Pose.upright()
-  for _ in 0..3 {
-    for damp in [List<Panel>(), Panel.all.filter(panel => panel != cube.painted)] {
-      curled = Armadillo { ..Armadillo.new(cell), base: Spot { cell, pose }, damp }
-      bodies.extend([curled, curled.unfolded()])
-    }
-
-    pose = pose.rolled(:east)
-  }
-
-  bodies
-}
-
-test "every tile, and every kind of panel or mark on it, can be seen on any floor in every setup" {
-  set_time_limit(120s)
-  var drawn = Map<tui.Style, Text>()
-  for symbol in ".#o=aAbB:~*xt$E".chars {
-    for (game, middle) in fields_of(symbol) {
-      for body in bodies_at(middle) {
-        for floor_color in Set.of(places.all.map(place => place.floor_color)) {
-          var frame = Frame.new((24, 12))
-          draw(edit frame, game, body, floor_color, 0)
-          for row in frame.runs() {
-            for run in row {
-              if not run.text.is_blank() { drawn[run.style] = run.text }
-            }
-          }
-        }
-      }
-    }
-  }
-
-  // Each style only needs to be looked at once.
-  var samples = Frame.new((24, drawn.size))
-  for row, sample in drawn.entry_list() { samples.put(0, row, sample.value, sample.key) }
-  for setup in Setup.all { expect invisible(shown_on(samples, setup)) == "" }
 }

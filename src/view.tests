@@ -8,7 +8,6 @@ import ./model
 import ./places
 import ./positions { many_positions }
 import ./screens { Shot }
-import ./terminals { Setup, invisible, shown_on, visible_text }
 
 const up = "\x1b[A"
 const down = "\x1b[B"
@@ -343,49 +342,6 @@ test "no keys crash any screen, at any size" (choices: List<u8>, columns: u8, ro
     _ = render(edit session, edit app)
     if session.has_quit() { return }
   }
-}
-
-test "the button tin's wall doesn't look like bare floor on a terminal with 16 colors" {
-  var app = App.new(), session = ui.Session.new((80, 24))
-  session.send_keys("{down}\r")
-  shot = shown_on(render(edit session, edit app), :colors_16)
-  floor = shot.style_at(1, 1).background
-  wall = shot.style_at(1 + 4 * 6, 1 + 2 * each(2..9))
-  expect wall.color != floor or wall.background != floor
-}
-
-test "all that's drawn in a place, on its bench or in its help can be seen, in every setup" {
-  setup = each(Setup.all)
-  place = each(0..places.all.size)
-  var app = App.new(), session = ui.Session.new((80, 24)), rng = random.new(1)
-  wandering = List.filled_by(100, _ => "wasdwasd 123456".char_list()[rng.below(15)])
-  session.send_keys("{down.repeat(place)}\r")
-  for key in "??{keys_through(place)}r".char_list() + wandering {
-    session.send_keys("{key}")
-    expect invisible(shown_on(render(edit session, edit app), setup)) == ""
-    session.advance(time_per_panel)
-  }
-}
-
-const eight_color_setups: List<Setup> = [:eight_in_tmux, :eight_direct]
-
-fn shot_on(setup: Setup, place: Size, keys: Str = "") -> Shot {
-  shown_on(frame_from_title("{down.repeat(place)}\r{keys}"), setup)
-}
-
-test "with eight colors, no character of a place or its help has its background's color" {
-  shot = shot_on(each(eight_color_setups), each(0..places.all.size), each("", "?"))
-  expect invisible(shot) == ""
-}
-
-test "with eight colors, the rulers, books, gaps, puddles, sponge and exits all show" {
-  setup = each(eight_color_setups)
-  seen = List.filled_by(places.all.size, place => visible_text(shot_on(setup, place)))
-  expect seen[0].count("│╵╵╵") == 12 and seen[0].count("▏▔▏▔") == 18
-  expect seen[2].count("░░░░") == 2 * 42
-  expect seen[3].count("~~") == places.all[3].map.count("~")
-  expect seen[4].contains("°∘°∘")
-  for text in seen { expect text.contains("EXIT") }
 }
 
 // What's said below the room, as one line.
