@@ -57,12 +57,24 @@ pub const escape = "\x1b"
 // Positions in `places.all`.
 pub const cutting_mat = 0
 pub const button_tin = 1
+pub const table_edge = 2
+pub const sewing_drawer = 5
+pub const open_door = 7
 
 // The keys that enter a place by the map, from the opening screen or from any other place.
 pub fn go_to(place: Size) -> Text { "m{"w".repeat(places.all.size)}{"s".repeat(place)}\r" }
 
 // The shortest way through the cutting mat, which leaves its sequin behind.
 pub const through_the_mat = "sd 1dwwwwddssddw 1s 1saaa"
+
+// The first three moves of that, which end with the body flat.
+pub const lie_flat = "sd "
+
+// At the table's edge, ends flat in five moves, with the panel that Space curls up on over a gap.
+pub const lie_over_the_gap = "dw dd"
+
+// Picks up the sewing drawer's scissors and tape in seven moves, and ends curled up.
+pub const fetch_tools = " as5sdd"
 
 // The keys that play a place's walkthrough, which picks up its sequin.
 pub fn walkthrough(place: Size) -> Text {

@@ -15,6 +15,11 @@ pub fn Shot.expect_texts(self, wanted: [Str]) {
   for text in wanted { expect @text.contains(text) }
 }
 
+// What's said below the room at 80 by 24, as one line.
+pub fn Shot.message(self) -> Text { @text.lines()[20..23].join(" ").words().list().join(" ") }
+
+pub fn Shot.key_bar(self) -> Text { @text.lines()[23] }
+
 pub fn Shot.text_at(self, column: Int, row: Int, width: Int) -> Text {
   var text = ""
   for (symbol, _) in @rows[row][column..column + width] { text.push_char(symbol) }

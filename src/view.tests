@@ -349,174 +349,7 @@ fn message_of(screen: Str) -> Text { screen.lines()[20..23].join(" ").words().li
 
 fn said_after(keys: Str, place: Size = 0) -> Text { message_of(screen_after(keys, place)) }
 
-fn count_of(moves: Str) -> Text {
-  "You can be out in {moves}. Press n again for the next move."
-}
-
-fn sequin_count_of(moves: Str) -> Text {
-  "You can be out with the sequin in {moves}. Press N again for the next move."
-}
-
-test "n gives the count, then the next move, and isn't a move itself" {
-  expect said_after("n") == "You can be out in 25 moves. Press n again for the next move."
-  expect said_after("nn") == "Next: roll down." and screen_after("nnn") == screen_after("nn")
-  expect screen_after("nnn").contains("Moves: 0 ")
-  expect screen_after("dnnNNu") == screen_after("")
-
-  var app = App.new(), session = ui.Session.new((80, 24))
-  session.send_keys("\rnnnq")
-  _ = render(edit session, edit app)
-  expect session.has_quit()
-}
-
-// The keys that do what a nudge says.
-fn keys_obeying(said: Str) -> Text {
-  match said.trim_suffix(".").words().list() {
-    ["Next:", "roll" | "shuffle", "up"] => "w"
-    ["Next:", "roll" | "shuffle", "right"] => "d"
-    ["Next:", "roll" | "shuffle", "down"] => "s"
-    ["Next:", "roll" | "shuffle", "left"] => "a"
-    ["Next:", "unfold"] => " "
-    ["Next:", "curl", "up", "on", "panel", number] => number
-    ["Next:", "cut", _, "and", "tape", _, "Press", "h"] => "h\r"
-    else => panic("no move is named in {said}")
-  }
-}
-
-// Asks twice before each move, and does as it's told. Returns the moves' keys, and the last screen.
-fn follow_nudges(place: Size, key: Str, opening: Str = "") -> (Text, Text) {
-  var app = App.new(), session = ui.Session.new((80, 24)), typed = ""
-  session.send_keys("{down.repeat(place)}\r{opening}")
-  loop {
-    session.send_keys(key.repeat(2))
-    screen = render(edit session, edit app).text()
-    if app.game.is_won() { return (typed, screen) }
-    said = message_of(screen)
-    expect not said.contains(if app.game.armadillo.is_flat { "roll" } else { "shuffle" })
-    typed.add(keys_obeying(said))
-    session.send_keys(keys_obeying(said))
-  }
-}
-
-test "following n leads through the cutting mat, and at the exit it does nothing" {
-  expect follow_nudges(0, "n").0 == through_the_mat
-  before_last = through_the_mat.trim_suffix("a")
-  expect said_after("{before_last}n") == count_of("1 move")
-  expect said_after("{before_last}nN") == sequin_count_of("40 moves")
-  expect screen_after("{through_the_mat}{each("n", "N")}") == screen_after(through_the_mat)
-}
-
-test "changing between n and N begins again with the count, and so does a refusal" {
-  expect said_after("dw ddn", place: 2) == count_of("15 moves")
-  expect said_after("dw ddnn", place: 2) == "Next: shuffle down."
-  expect said_after("dw ddnnN", place: 2) == sequin_count_of("25 moves")
-  expect said_after("dw ddnnNN", place: 2) == "Next: curl up on panel 1."
-  expect said_after("dw ddnnNNn", place: 2) == count_of("15 moves")
-  expect said_after("dw ddnnNN ", place: 2) == "A cube would fall down that gap."
-  expect said_after("dw ddnnNN N", place: 2) == sequin_count_of("25 moves")
-}
-
-test "a dead end is only spoken of on asking, with the fewest undos that get out of it" {
-  set_time_limit(120s)
-  wasted = " as5sddh\raa"
-  no_way = "There's no way out from here. Undo 3 moves to get back on track."
-  expect said_after(wasted, place: 5) == places.all[5].hint
-  expect said_after("{wasted}{each("n", "nnn", "rnun")}", place: 5) == no_way
-}
-
-test "undo and restart lead back from a dead end" {
-  set_time_limit(120s)
-  wasted = " as5sddh\raa"
-  expect said_after("{wasted}nuuN", place: 5)
-    == "There's no way out with the sequin from here. Undo 1 move to get back on track."
-  expect said_after("{wasted}nuuNun", place: 5) == count_of("22 moves")
-  expect said_after("{wasted}rn", place: 5) == count_of("29 moves")
-}
-
-test "the answer goes at a move, a refusal, undo, restart, the map or the help" {
-  opening = each("", "sd ")
-  keys = each("d", "1", "h", "u", "r", "m\r", "??")
-  expect screen_after("{opening}nn{keys}") == screen_after("{opening}{keys}")
-  expect screen_after("{opening}nn{keys}n") == screen_after("{opening}{keys}n")
-}
-
-test "a refusal that an answer has replaced doesn't come back" {
-  expect screen_after("hn{each("r", "m\r")}") == screen_after("")
-}
-
-test "no answer follows to another place, where n speaks of that place" {
-  expect said_after("sd nms\r") == places.all[1].hint
-  expect said_after("sd nms\rn") == count_of("30 moves")
-  expect screen_after("sd nms\rmw\r") == screen_after("sd ms\rmw\r")
-  expect said_after("sd nms\r{each("", "n")}mw\rn") == count_of("22 moves")
-  expect screen_after("sd nms\rmw\rnu").contains("Moves: 2 ")
-}
-
-test "when it's asking whether to quit, n only means stay" {
-  expect screen_after("sd qn") == screen_after("sd ")
-  expect said_after("sd qnn") == count_of("22 moves")
-  expect screen_after("sd nqn") == screen_after("sd n")
-  expect screen_after("sd qN") == screen_after("sd q")
-  expect not screen_after("sd q").contains("nudge")
-}
-
-test "n and N do nothing on the bench, on the map or in the help, and the key bar leaves n out" {
-  (open, close) = each(("h", "h"), ("m", "\r"), ("?", "?"))
-  key = each("n", "N")
-  expect screen_with_tools("{open}{key}") == screen_with_tools(open)
-  expect screen_with_tools("{open}{key}{close}") == screen_with_tools("")
-  expect not key_bar_of(screen_with_tools(open)).contains("nudge")
-}
-
-// Enters a place, and expects what's shown after each group of keys. That's all one game, so the
-// place is only charted once.
-fn expect_along(place: Size, steps: [(Str, Str)]) {
-  var app = App.new(), session = ui.Session.new((80, 24))
-  session.send_keys("{down.repeat(place)}\r")
-  for (keys, wanted) in steps {
-    session.send_keys(keys)
-    expect render(edit session, edit app).text().contains(wanted)
-  }
-}
-
 const escape = "\x1b"
-
-test "the bench opens on the hinge change that's named, and at any other time as before" {
-  expect_along(5, [
-    (" as5sddaaw wd3dn", count_of("14 moves")),
-    ("n", "Next: cut 2-6 and tape 1-4. Press h."),
-    ("h", "[2-6]"),
-    ("", "[1-4]"),
-    (escape, places.all[5].hint.first_bytes(40)),
-    ("h", "[1-2]"),
-    ("", "[1-3]"),
-    (escape, "Moves: 15 "),
-    ("nh", "Enter cuts 1-2 and tapes 1-3."),
-    ("hnnhd", "[3-6]"),
-    ("sd", "[1-5]"),
-    ("hnnh\r", "Moves: 16 "),
-    ("n", count_of("13 moves")),
-  ])
-}
-
-test "the wrong hinge change is a dead end, even with a strip of tape still to find" {
-  set_time_limit(120s)
-  expect_along(7, [
-    (" 3sd ww5dn", count_of("33 moves")),
-    ("n", "Next: cut 5-6 and tape 3-5. Press h."),
-    ("h{escape}", "Moves: 9 "),
-    ("h", "Enter cuts 1-2 and tapes 1-3."),
-    ("\rswn", "There's no way out from here. Undo 3 moves to get back on track."),
-  ])
-}
-
-test "following N from the keyboard gets out of each place with its sequin" {
-  set_time_limit(120s)
-  place = each(0..places.all.size)
-  moves = [29, 32, 30, 52, 39, 35, 32, 54][place]
-  expect message_of(follow_nudges(place, "N").1)
-    == "You're through in {moves} moves, with the sequin! Par is {moves}. Press Enter to go on."
-}
 
 test "a win gives par, however many moves it took" {
   expect said_after(through_the_mat)
@@ -538,16 +371,6 @@ test "b goes back to the exit, from which the whole game can be undone" {
   expect screen_from_title(back + "u".repeat(each(25, 26))) == screen_after("")
   expect screen_from_title("{back}r") == screen_after("")
   expect screen_from_title("{back}ru") == screen_from_title(won_the_mat)
-}
-
-test "a sequin that was left behind can be fetched after going back" {
-  back = "{through_the_mat}\rbu"
-  expect said_after("{back}N") == sequin_count_of("40 moves")
-  (fetching, ending) = follow_nudges(0, "N", opening: back)
-  expect message_of(ending)
-    == "You're through in 64 moves, with the sequin! Par is 29. Press Enter to go on."
-  map = screen_after("{back}{fetching}m")
-  expect map.contains("✓ ✦ The cutting mat") and map.count("✓") == 1 and map.count("✦") == 1
 }
 
 test "b keeps the game that it's pressed in, and leaving the exit again remembers it again" {
@@ -575,16 +398,6 @@ test "the refusal of b comes and goes like any other" {
   no_scissors = "You need to find scissors before you can move a hinge."
   expect said_after("d{opening}b{keys}")
     == said_after("d{opening}h{keys}").replace(no_scissors, no_exit)
-}
-
-test "an exit that's left by the map is remembered through other places, and no nudge follows" {
-  set_time_limit(120s)
-  asked = "{won_the_mat}mss\rdwmsss\r as5sddn"
-  expect_screen(asked, ["The sewing drawer", count_of("22 moves")])
-  expect screen_from_title("{asked}b") == screen_from_title(won_the_mat)
-  map = frame_from_title("{asked}bm")
-  expect map.runs() == frame_from_title("{won_the_mat}m").runs()
-  expect map.text().contains("✓   The cutting mat") and map.text().count("✓") == 1
 }
 
 test "b does nothing at an exit, only the last is remembered, and going back uses it up" {
@@ -716,4 +529,17 @@ test "in any play, undoing where and as often as a refused b says gets back, and
 
 test "the key bar leaves b out" {
   expect key_bar_of(screen_from_title("{won_the_mat}\r")) == key_bar_of(screen_after(""))
+}
+
+test "an exit that's left by the map is remembered through other places, and no nudge follows" {
+  set_time_limit(120s)
+  asked = "{won_the_mat}mss\rdwmsss\r as5sddn"
+  expect_screen(asked, [
+    "The sewing drawer",
+    "You can be out in 22 moves. Press n again for the next move.",
+  ])
+  expect screen_from_title("{asked}b") == screen_from_title(won_the_mat)
+  map = frame_from_title("{asked}bm")
+  expect map.runs() == frame_from_title("{won_the_mat}m").runs()
+  expect map.text().contains("✓   The cutting mat") and map.text().count("✓") == 1
 }
