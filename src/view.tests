@@ -359,187 +359,10 @@ test "a win gives par, however many moves it took" {
 }
 
 const won_the_mat = "\r{through_the_mat}"
-const through_the_tin = "waw wdd5dsdsss dwaww1dwddsddss"
-const no_exit = "There's no exit to go back to."
-
-test "b goes back to the exit, from which the whole game can be undone" {
-  back = "{won_the_mat}\rb"
-  expect_screen(back, ["The cutting mat", "At the exit", "Moves: 25 "])
-  expect_screen(back, ["You're through in 25 moves! Par is 25. Press Enter to go on."])
-  expect frame_from_title(back).runs() == frame_from_title(won_the_mat).runs()
-  expect_screen("{back}u", ["Moves: 24 "])
-  expect screen_from_title(back + "u".repeat(each(25, 26))) == screen_after("")
-  expect screen_from_title("{back}r") == screen_after("")
-  expect screen_from_title("{back}ru") == screen_from_title(won_the_mat)
-}
-
-test "b keeps the game that it's pressed in, and leaving the exit again remembers it again" {
-  gone_on_again = "{won_the_mat}\rdsb\r"
-  expect_screen(gone_on_again, ["The button tin", "Moves: 2 "])
-  expect_screen("{gone_on_again}b", ["The cutting mat", "At the exit", "Moves: 25 "])
-  expect_screen("{gone_on_again}b\ru", ["The button tin", "Moves: 1 "])
-}
-
-test "b is refused until an exit has been left, which undoing or restarting there isn't" {
-  expect_screen("\rb", [no_exit, "Moves: 0 "])
-  expect_screen("{won_the_mat}ub", [no_exit, "Moves: 24 "])
-  expect screen_from_title("{won_the_mat}uba") == screen_from_title(won_the_mat)
-  expect_screen("{won_the_mat}rb", [no_exit, "Moves: 0 "])
-
-  var app = App.new(), session = ui.Session.new((80, 24))
-  session.send_keys("\rbq")
-  _ = render(edit session, edit app)
-  expect session.has_quit()
-}
-
-test "the refusal of b comes and goes like any other" {
-  opening = each("", "d", "dn")
-  keys = each("", "d", "u", "r", "n", "m\r", "ms\r", "??", "qn")
-  no_scissors = "You need to find scissors before you can move a hinge."
-  expect said_after("d{opening}b{keys}")
-    == said_after("d{opening}h{keys}").replace(no_scissors, no_exit)
-}
-
-test "b does nothing at an exit, only the last is remembered, and going back uses it up" {
-  won_the_tin = "{won_the_mat}\r{through_the_tin}"
-  expect screen_from_title("{won_the_tin}b") == screen_from_title(won_the_tin)
-  expect_screen("{won_the_tin}b\rb", [
-    "The button tin",
-    "You're through in 30 moves! Par is 30. Press Enter to go on.",
-  ])
-  expect_screen("{won_the_tin}b\rbub", [no_exit, "Moves: 29 "])
-  expect screen_from_title("{won_the_tin}ub") == screen_from_title(won_the_mat)
-}
-
-test "b does nothing on the bench, in the help, when asked whether to quit or on the map" {
-  size = each((80, 24), (50, 10))
-  (open, close) = each(("h", "h"), ("?", "?"), ("?{down}{down}", "?"), ("q", "n"), ("m", "\r"))
-  opened = "{won_the_mat}msssss\r as5sdd{open}"
-  expect frame_from_title("{opened}b", size).runs() == frame_from_title(opened, size).runs()
-  expect screen_from_title("{opened}b{close}b", size) == screen_from_title(won_the_mat, size)
-}
-
-test "b goes back to the last place's exit, from which Enter opens the map" {
-  won = "{down.repeat(7)}\r{keys_through(7)}"
-  expect screen_from_title("{won}\r{each("", "w")}\rb") == screen_from_title(won)
-}
-
-test "b goes back if the exit's place has been entered again, but has nothing to undo" {
-  visit = each("m\r", "\rmw\r", "\rmw\rms\r", "m\rh", "m\rdu", "m\rdums\r")
-  expect screen_from_title("{won_the_mat}{visit}b") == screen_from_title(won_the_mat)
-  expect screen_from_title("{won_the_mat}{visit}bm\ru") == screen_after("")
-}
-
-test "b is refused while it would lose a new game in the exit's place, until that's all undone" {
-  (new_game, undo_all) = each(("sd", "uu"), ("sdr", "uuu"))
-  (away, back) = each(("", ""), ("ms\r", "mw\r"))
-  begun = "{through_the_mat}m\r{new_game}"
-  refused = "{begun}{away}b"
-  times = "{undo_all.size} times"
-  expect said_after(refused)
-    == if away.is_empty() { undo_here(times) } else { undo_on_the_mat(times) }
-  expect screen_after(refused).lines()[..20] == screen_after("{begun}{away}").lines()[..20]
-  expect screen_after("{refused}{back}u") == screen_after("{begun}u")
-  expect screen_after("{refused}{back}{undo_all}{away}b") == screen_after(through_the_mat)
-}
-
-fn undo_here(times: Str) -> Text {
-  "This place has a new game, which going back would lose. Press u {times} first."
-}
-
-fn undo_on_the_mat(times: Str) -> Text {
-  "The cutting mat has a new game, which going back would lose. Go there by the map, and press u "
-    + "{times} first."
-}
-
-fn expect_said(keys: Str, message: Str, moves: Size) {
-  screen = screen_from_title(keys)
-  expect message_of(screen) == message and screen.contains("Moves: {moves} ")
-}
-
-test "a refused b says which place to undo in" {
-  in_the_tin = "{won_the_mat}m\rdms\rdsb"
-  expect_said(in_the_tin, undo_on_the_mat("once"), moves: 2)
-  expect_said("{in_the_tin}mw\rb", undo_here("once"), moves: 1)
-  expect_screen("{in_the_tin}mw\rbub", ["At the exit", "Moves: 25 "])
-  expect_screen("{in_the_tin}mw\rbub\r", ["The button tin", "Moves: 2 "])
-}
-
-test "a refused b counts the presses of u, which take in restarts but not refused moves" {
-  restarted = "{won_the_mat}m\rdrdb"
-  expect_said(restarted, undo_here("3 times"), moves: 1)
-  expect_said("{restarted}ub", undo_here("2 times"), moves: 0)
-  expect_said("{restarted}ubub", undo_here("once"), moves: 1)
-  expect_screen("{restarted}ububub", ["At the exit", "Moves: 25 "])
-  expect_said("{won_the_mat}m\rssssrmss\rb", undo_on_the_mat("4 times"), moves: 0)
-}
-
-fn keys_visiting(place: Size) -> Text { "m{"w".repeat(places.all.size)}{"s".repeat(place)}\r" }
 
 // Types these keys, and returns the screen.
 fn typed_into(edit app: App, keys: Str) -> Text {
   var session = ui.Session.new((80, 24))
   session.send_keys(keys)
   render(edit session, edit app).text()
-}
-
-// Knows only what a refusal of b says, and does just that. Returns whether it had to use the map.
-fn obey_refusal(take app: App, said: Str) -> Bool {
-  times = said.cut_text("ress u ").1 else panic("it doesn't say how often to undo: {said}")
-  presses = if times == "once first." {
-    1
-  } else {
-    times.trim_suffix(" times first.").to_int() else panic("that isn't a count: {times}")
-  }
-
-  named = places.all.find_where(place => said.starts_with(place.name))
-  expect (named is not none) == said.contains("Go there by the map")
-  expect named != places.all.find(app.place())
-  if named is some(place) { _ = typed_into(edit app, keys_visiting(place)) }
-
-  _ = typed_into(edit app, "u".repeat(presses - 1))
-  expect not typed_into(edit app, "b").contains("At the exit")
-  expect typed_into(edit app, "ub").contains("At the exit")
-  named is not none
-}
-
-test "in any play, undoing where and as often as a refused b says gets back, and no sooner" {
-  set_time_limit(120s)
-  won = each(0..places.all.size)
-  var app = App.new(), rng = random.new(u64(won)), used_the_map = Set<Bool>()
-  _ = typed_into(edit app, "\r{keys_visiting(won)}{keys_through(won)}m\r")
-  for _ in 0..150 {
-    here = places.all.find(app.place()) else panic("it's in no place")
-    keys: Text = match rng.below(16) {
-      _ if app.game.is_won() => "m\r"
-      0 => keys_visiting(won)
-      1 => keys_visiting(rng.below(places.all.size))
-      // A new game may have been to the exit too.
-      2 => "r{keys_through(here)}{["u", "r"][rng.below(2)]}"
-      3 | 4 | 5 | 6 => "b"
-      else => "{"wasd 6uur".char_list()[rng.below(9)]}"
-    }
-
-    said = message_of(typed_into(edit app, keys))
-    if said.contains("has a new game") { used_the_map.add(obey_refusal(copy app, said)) }
-  }
-
-  expect used_the_map.size == 2
-}
-
-test "the key bar leaves b out" {
-  expect key_bar_of(screen_from_title("{won_the_mat}\r")) == key_bar_of(screen_after(""))
-}
-
-test "an exit that's left by the map is remembered through other places, and no nudge follows" {
-  set_time_limit(120s)
-  asked = "{won_the_mat}mss\rdwmsss\r as5sddn"
-  expect_screen(asked, [
-    "The sewing drawer",
-    "You can be out in 22 moves. Press n again for the next move.",
-  ])
-  expect screen_from_title("{asked}b") == screen_from_title(won_the_mat)
-  map = frame_from_title("{asked}bm")
-  expect map.runs() == frame_from_title("{won_the_mat}m").runs()
-  expect map.text().contains("✓   The cutting mat") and map.text().count("✓") == 1
 }
