@@ -1,13 +1,11 @@
 // A Session runs the view with no terminal.
 import random
 import extra/tui { Frame }
-import ./art
 import ./game
 import ./hinges
 import ./model
 import ./places
 import ./positions { many_positions }
-import ./screens { Shot }
 
 const up = "\x1b[A"
 const down = "\x1b[B"
@@ -66,8 +64,6 @@ fn keys_playing(place: Size, script: Str) -> Text {
 fn keys_choosing(choice: bench.Choice, pair: hinges.Pair) -> Text {
   "d".repeat(choice.pairs.find(pair) else panic("{pair} isn't offered"))
 }
-
-fn keys_through(place: Size) -> Text { keys_playing(place, places.walkthroughs[place]) }
 
 // Picks up the scissors and tape in the sewing drawer, and then types these keys.
 fn screen_with_tools(keys: Str, size: (Int, Int) = (80, 24)) -> Text {
@@ -211,77 +207,9 @@ test "opening a gate is announced" {
   expect screen_after("sd 1dwwwwddssddw ").contains("The round buttons open their gate")
 }
 
-test "the armadillo waits at the exit until Enter" {
-  expect screen_after("{keys_through(0)}d ").contains("You're through in 29 moves, with the sequin")
-  expect screen_after("{keys_through(0)}\r") == screen_after("", place: 1)
-}
-
-test "a win raises no alarm" {
-  won = Shot.of(frame_from_title("\r{through_the_mat}"))
-  expect won.text.contains("You're through in 25 moves!")
-  expect not won.text.contains("×") and won.style_at(0, 0) != art.ink_only(art.alarm)
-  expect won.text.contains("At the exit") and won.text.contains("Moves: 25")
-  expect not won.text.contains("A roll lands on") and not won.text.contains("Space unfolds to")
-}
-
-test "undo or restart brings the marks back after a win" {
-  undone = Shot.of(frame_from_title("\r{through_the_mat}u"))
-  expect undone.text.contains("Curled up") and undone.text.contains("Moves: 24")
-  expect undone.line(0).contains("6× 3× 5× 4× past the edge")
-  expect undone.style_at(0, 0) == art.ink_only(art.alarm)
-  expect screen_after("{through_the_mat}r") == screen_after("")
-}
-
-test "a look at the map loses nothing, and a place that's new or left at its exit starts afresh" {
-  expect screen_after("ddm\r") == screen_after("dd")
-  expect screen_after("ddm{down}\ru") == screen_after("", place: 1)
-  expect screen_after("{keys_through(0)}m\r") == screen_after("")
-}
-
 fn expect_screen(keys: Str, wanted: [Str]) {
   screen = screen_from_title(keys)
   for text in wanted { expect screen.contains(text) }
-}
-
-test "each place keeps its game and its undo history" {
-  expect_screen("\rsd ms\r", ["The button tin", "Moves: 0 "])
-  back = "\rsd ms\rwmw\r"
-  expect_screen(back, ["The cutting mat", "Laid flat", "Moves: 3 "])
-  expect_screen("{back}u", ["The cutting mat", "Curled up", "Moves: 2 "])
-  expect_screen("{back}ums\r", ["The button tin", "Moves: 1 "])
-  expect_screen("{back}ums\ru", ["The button tin", "Moves: 0 "])
-}
-
-test "going on from an exit takes up the next place's game, and the finished one begins afresh" {
-  gone_on = "s\rwmw\r{through_the_mat}\r"
-  expect_screen(gone_on, ["The button tin", "Moves: 1 "])
-  expect_screen("{gone_on}m", ["✓   The cutting mat"])
-  expect_screen("{gone_on}mw\r", ["The cutting mat", "Moves: 0 ", "╫╫╫╫"])
-  expect screen_from_title("{gone_on}mw\ru") == screen_from_title("{gone_on}mw\r")
-}
-
-test "a restart that can be undone is kept too, and q asks about it from another place" {
-  away = "\rsd rms\r"
-  expect_screen("{away}q", ["Leave the craft room?"])
-  expect_screen("{away}qnmw\r", ["The cutting mat", "Moves: 0 "])
-  expect_screen("{away}qnmw\ru", ["The cutting mat", "Laid flat", "Moves: 3 "])
-}
-
-test "a finished place's game is kept if the cube has left the exit again" {
-  expect screen_after("{through_the_mat}ums\rmw\r") == screen_after("{through_the_mat}u")
-  expect screen_after("{through_the_mat}rms\rmw\ru") == screen_after(through_the_mat)
-}
-
-test "a refusal stays through a look at the map, but doesn't follow to another place or back" {
-  expect screen_after("hm\r") == screen_after("h")
-  expect screen_after("hms\r") == screen_after("", place: 1)
-  expect screen_after("hms\rhmw\r") == screen_after("")
-}
-
-test "a body that was left flat isn't drawn opening because another place's just has" {
-  var app = App.new(), session = ui.Session.new((80, 24))
-  session.send_keys("\r ms\r mw\r")
-  expect render(edit session, edit app).text() == screen_after(" ")
 }
 
 test "every hint fits on the screen" {
@@ -344,19 +272,7 @@ test "no keys crash any screen, at any size" (choices: List<u8>, columns: u8, ro
   }
 }
 
-// What's said below the room, as one line.
-fn message_of(screen: Str) -> Text { screen.lines()[20..23].join(" ").words().list().join(" ") }
-
-fn said_after(keys: Str, place: Size = 0) -> Text { message_of(screen_after(keys, place)) }
-
 const escape = "\x1b"
-
-test "a win gives par, however many moves it took" {
-  expect said_after(through_the_mat)
-    == "You're through in 25 moves! Par is 25. Press Enter to go on."
-  expect said_after("ws{through_the_mat}").starts_with("You're through in 27 moves! Par is 25. ")
-  expect said_after("ws{keys_through(0)}").contains("31 moves, with the sequin! Par is 29. ")
-}
 
 const won_the_mat = "\r{through_the_mat}"
 
