@@ -1,11 +1,36 @@
-// Tries every choice on the bench, and compares what the screen promises with the model.
+// Tries the bench, first in examples, and then with every choice, comparing what the screen
+// promises with the model.
 import ./board
 import ./game { Move }
 import ./hinges
+import ./keyboard { cutting_mat, fetch_tools, screen_in, sewing_drawer }
 import ./model { Model }
 import ./positions { Position, many_positions }
 import ./screens { Shot }
 import ./sidebar
+
+test "the bench only opens with scissors and tape" {
+  expect screen_in(cutting_mat, "h").text.contains("find scissors")
+  expect screen_in(sewing_drawer, fetch_tools).text.contains("Press h to move a hinge")
+  expect screen_in(sewing_drawer, "{fetch_tools}h").text.contains("Enter cuts 1-2 and tapes 1-3")
+}
+
+test "the bench explains a refusal, and Enter then changes nothing" {
+  expect screen_in(sewing_drawer, "{fetch_tools}hsddd").text.contains("opposite")
+  refused = "{fetch_tools}hsa"
+  expect screen_in(sewing_drawer, refused).text.contains("two pieces")
+  expect screen_in(sewing_drawer, "{refused}\r") == screen_in(sewing_drawer, refused)
+  expect screen_in(sewing_drawer, "{refused}\rh") == screen_in(sewing_drawer, fetch_tools)
+}
+
+test "undo gives back the hinge and the tape" {
+  expect not screen_in(sewing_drawer, "{fetch_tools}h\r").text.contains("Tape ×")
+  expect screen_in(sewing_drawer, "{fetch_tools}h\ru") == screen_in(sewing_drawer, fetch_tools)
+}
+
+test "the chosen pair stays in view on a narrow screen" {
+  expect screen_in(sewing_drawer, "{fetch_tools}hsa", (36, 16)).text.contains("[4-5]")
+}
 
 const cut_row = 20
 const tape_row = 21

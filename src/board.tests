@@ -1,9 +1,35 @@
-// Reads the room back from the screen, at many positions, and compares it with the model.
+// Reads the room back from the screen, first in examples, and then at many positions, where it's
+// compared with the model.
 import ./art
+import ./keyboard { cutting_mat, screen_in }
 import ./model { Die, Model, Vector }
 import ./places
 import ./positions { many_cubes, many_positions, many_wins }
 import ./screens { Shot, color_of, label_of }
+
+test "the screen shows the place, the cube and where it would unfold" {
+  screen_in(cutting_mat).expect_texts(["The cutting mat", " 4  ╔••╗ 3  "])
+}
+
+test "a panel that wouldn't fit is marked, and a refusal names it until the next move" {
+  expect screen_in(cutting_mat, "ddd").text.contains("×")
+  expect screen_in(cutting_mat, "ddd ").text.contains("There's no room for panel")
+  expect not screen_in(cutting_mat, "ddd a").text.contains("no room")
+}
+
+test "a panel that would land outside the room is marked on the border" {
+  expect screen_in(cutting_mat, "aa").text.contains("The cutting mat ─ 3× past the edge")
+  expect screen_in(cutting_mat, "aa ").text.contains("There's no room for panel 3")
+  expect not screen_in(cutting_mat, "aadd").text.contains("×")
+}
+
+test "a narrow screen has room for the marks on the border" {
+  expect screen_in(cutting_mat, "aa", (24, 16)).text.contains("╭ 3× past the edge")
+}
+
+test "a small screen scrolls to keep the cube in view" {
+  expect screen_in(cutting_mat, "ddddwwwwddssddddsss", (44, 14)).text.contains("╔")
+}
 
 // At 80 by 24 a whole place fits inside the border, without scrolling.
 fn is_on_screen(die: Die) -> Bool { 0 <= die.x < 14 and 0 <= die.y < 9 }

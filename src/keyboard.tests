@@ -58,6 +58,7 @@ pub const escape = "\x1b"
 pub const cutting_mat = 0
 pub const button_tin = 1
 pub const table_edge = 2
+pub const draining_board = 4
 pub const sewing_drawer = 5
 pub const open_door = 7
 

@@ -1,3 +1,4 @@
+import ./keyboard { cutting_mat, screen_in }
 import ./positions { Position }
 
 // Returns what the screen says below the room after these keys, on a map with a space between rows.
@@ -25,4 +26,13 @@ test said {
   "@xt", "ddh\r"              => "Snip! You have a new hinge."
   "@.E", "dd"                 => "You're through in 2 moves! Par is 25. Press Enter to go on."
   "@E", "d"                   => "You're through in 1 move! Par is 25. Press Enter to go on."
+}
+
+test "opening a gate is announced" {
+  expect screen_in(cutting_mat, "sd 1dwwwwddssddw ").message()
+    == "Click! The round buttons open their gate."
+}
+
+test "every hint fits on the screen" {
+  expect not screen_in(each(0..places.all.size)).text.contains("…")
 }

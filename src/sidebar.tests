@@ -1,7 +1,25 @@
-// Reads the sidebar back from the screen, at many positions, and compares it with the model.
+// Reads the sidebar back from the screen, first in examples, and then at many positions, where it's
+// compared with the model.
+import ./keyboard { cutting_mat, draining_board, lie_over_the_gap, screen_in, table_edge }
 import ./model { Model, down }
 import ./positions { many_cubes, many_positions, many_wins }
 import ./screens { Shot, color_of, label_of }
+
+test "the sidebar shows what's underneath, and where each roll would land" {
+  expect screen_in(cutting_mat).text.contains(" 4 (6) 3 ")
+  expect screen_in(cutting_mat, "d").text.contains(" 6 (3)•1•")
+  expect screen_in(cutting_mat, "d ").text.contains("on panel 3")
+}
+
+test "the sidebar doesn't offer to curl up over a gap" {
+  expect screen_in(table_edge, "{lie_over_the_gap} ").message()
+    == "A cube would fall down that gap."
+  expect not screen_in(table_edge, lie_over_the_gap).text.contains("Space curls you up")
+}
+
+test "a damp panel is marked wherever it's drawn" {
+  screen_in(draining_board, "sddd").expect_texts(["Damp: 4", "~4~"])
+}
 
 // Where the text inside the sidebar's border is, at 80 by 24.
 const left = 60

@@ -65,16 +65,6 @@ fn keys_choosing(choice: bench.Choice, pair: hinges.Pair) -> Text {
   "d".repeat(choice.pairs.find(pair) else panic("{pair} isn't offered"))
 }
 
-// Picks up the scissors and tape in the sewing drawer, and then types these keys.
-fn screen_with_tools(keys: Str, size: (Int, Int) = (80, 24)) -> Text {
-  screen_after(keys_playing(5, "WNN SSSSS EE") + keys, 5, size)
-}
-
-test "the screen shows the place, the cube and where it would unfold" {
-  screen = screen_after("")
-  expect screen.contains("The cutting mat") and screen.contains(" 4  ╔••╗ 3  ")
-}
-
 test "the arrows do the same as the letters" {
   expect screen_after("{right}{down}{left}{left}{up}") == screen_after("dsaaw")
   expect screen_after("d") != screen_after("")
@@ -86,39 +76,9 @@ test "Space unfolds and curls up again, and a number curls up on that panel" {
   expect screen_after(" 3a") == screen_after("da").replace("Moves: 2", "Moves: 3")
 }
 
-test "a panel that wouldn't fit is marked, and a refusal names it until the next move" {
-  expect screen_after("ddd").contains("×")
-  expect screen_after("ddd ").contains("There's no room for panel")
-  expect not screen_after("ddd a").contains("no room")
-}
-
-test "a panel that would land outside the room is marked on the border" {
-  expect screen_after("aa").contains("The cutting mat ─ 3× past the edge")
-  expect screen_after("aa ").contains("There's no room for panel 3")
-  expect not screen_after("aadd").contains("×")
-}
-
-test "a narrow screen has room for the marks on the border" {
-  expect screen_after("aa", size: (24, 16)).contains("╭ 3× past the edge")
-}
-
-test "a small screen scrolls to keep the cube in view" {
-  expect screen_after("ddddwwwwddssddddsss", size: (44, 14)).contains("╔")
-}
-
 test "a screen of any size can be drawn" (columns: u8, rows: u8) {
   _ = screen_from_title("", size: (Int(columns), Int(rows)))
   _ = screen_after("d ", size: (Int(columns), Int(rows)))
-}
-
-test "the sidebar shows what's underneath, and where each roll would land" {
-  expect screen_after("").contains(" 4 (6) 3 ") and screen_after("d").contains(" 6 (3)•1•")
-  expect screen_after("d ").contains("on panel 3")
-}
-
-test "the sidebar doesn't offer to curl up over a gap" {
-  expect screen_after("dw dd ", place: 2).contains("A cube would fall down that gap")
-  expect not screen_after("dw dd", place: 2).contains("Space curls you up")
 }
 
 fn key_bar_of(screen: Str) -> Text { screen.lines()[23] }
@@ -203,45 +163,9 @@ test "a restart can be undone" {
   expect screen_after("ddrru") == screen_after("dd")
 }
 
-test "opening a gate is announced" {
-  expect screen_after("sd 1dwwwwddssddw ").contains("The round buttons open their gate")
-}
-
 fn expect_screen(keys: Str, wanted: [Str]) {
   screen = screen_from_title(keys)
   for text in wanted { expect screen.contains(text) }
-}
-
-test "every hint fits on the screen" {
-  place = each(0..places.all.size)
-  expect not screen_after("", place).contains("…")
-}
-
-test "a damp panel is marked wherever it's drawn" {
-  screen = screen_after("sddd", place: 4)
-  expect screen.contains("Damp: 4") and screen.contains("~4~")
-}
-
-test "the bench only opens with scissors and tape" {
-  expect screen_after("h").contains("find scissors")
-  expect screen_with_tools("").contains("Press h to move a hinge")
-  expect screen_with_tools("h").contains("Enter cuts 1-2 and tapes 1-3")
-}
-
-test "the bench explains a refusal, and Enter then changes nothing" {
-  expect screen_with_tools("hsddd").contains("opposite")
-  expect screen_with_tools("hsa").contains("two pieces")
-  expect screen_with_tools("hsa\r") == screen_with_tools("hsa")
-  expect screen_with_tools("hsa\rh") == screen_with_tools("")
-}
-
-test "undo gives back the hinge and the tape" {
-  expect not screen_with_tools("h\r").contains("Tape ×")
-  expect screen_with_tools("h\ru") == screen_with_tools("")
-}
-
-test "the chosen pair stays in view on a narrow screen" {
-  expect screen_with_tools("hsa", size: (36, 16)).contains("[4-5]")
 }
 
 test "the panels open one at a time" {
