@@ -3,7 +3,7 @@
 import ./board
 import ./game { Move }
 import ./hinges
-import ./keyboard { cutting_mat, fetch_tools, screen_in, sewing_drawer }
+import ./keyboard { cutting_mat, escape, fetch_tools, screen_in, sewing_drawer }
 import ./model { Model }
 import ./positions { Position, many_positions }
 import ./screens { Shot }
@@ -21,6 +21,21 @@ test "the bench explains a refusal, and Enter then changes nothing" {
   expect screen_in(sewing_drawer, refused).text.contains("two pieces")
   expect screen_in(sewing_drawer, "{refused}\r") == screen_in(sewing_drawer, refused)
   expect screen_in(sewing_drawer, "{refused}\rh") == screen_in(sewing_drawer, fetch_tools)
+}
+
+test "the cut wraps around, and the keys of play do nothing on the bench" {
+  opened = "{fetch_tools}ha"
+  screen = screen_in(sewing_drawer, opened)
+  screen.expect_texts(["[5-6]", "[1-3]", "That would leave you in two pieces."])
+  expect screen_in(sewing_drawer, opened + each("u", "r", "m", "?", "1", " ")) == screen
+}
+
+test "Escape at the question of whether to quit leaves the bench open, as it was" {
+  chosen = "{fetch_tools}hasd"
+  expect screen_in(sewing_drawer, "{chosen}q").text.contains("Leave the craft room?")
+  screen = screen_in(sewing_drawer, "{chosen}q{escape}")
+  screen.expect_texts(["[5-6]", "[1-4]", "▸ Tape"])
+  expect screen == screen_in(sewing_drawer, chosen)
 }
 
 test "undo gives back the hinge and the tape" {

@@ -60,6 +60,7 @@ pub const button_tin = 1
 pub const table_edge = 2
 pub const draining_board = 4
 pub const sewing_drawer = 5
+pub const high_shelf = 6
 pub const open_door = 7
 
 // The keys that enter a place by the map, from the opening screen or from any other place.

@@ -3,6 +3,7 @@ import sockets { FakeSignals }
 import system { FakeEnv, FakeLog, FakeStdin, FakeStdout }
 import unix { FakeTerminal }
 import extra/tui
+import ./keyboard { escape, fetch_tools, go_to, sewing_drawer }
 
 with Env = FakeEnv.new(),
   Log = FakeLog.new(),
@@ -26,6 +27,15 @@ test "q doesn't ask if places have only been looked at" {
   Stdin.after(2s, "q")
   expect main() == 0
   expect Stdout.out.contains("╭ The button tin") and not Stdout.out.contains("Leave")
+}
+
+test "q and y quit from the bench, after Escape has closed the question once" {
+  run_as_written()
+  Stdin.after(1s, "{go_to(sewing_drawer)}{fetch_tools}hasdq")
+  Stdin.after(2s, escape)
+  Stdin.after(3s, "qy")
+  Stdin.after(4s, "\x03")
+  expect main() == 0 and Stdout.out.contains("Leave the craft room?")
 }
 
 test "Ctrl-C isn't a success" {

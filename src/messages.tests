@@ -1,4 +1,4 @@
-import ./keyboard { cutting_mat, screen_in }
+import ./keyboard { cutting_mat, fetch_tools, go_to, high_shelf, screen_in, sewing_drawer }
 import ./positions { Position }
 
 // Returns what the screen says below the room after these keys, on a map with a space between rows.
@@ -31,6 +31,26 @@ test said {
 test "opening a gate is announced" {
   expect screen_in(cutting_mat, "sd 1dwwwwddssddw ").message()
     == "Click! The round buttons open their gate."
+}
+
+test "a flat body that picks up the last tool isn't told to press h" {
+  flat_on_the_scissors = "sassddsawa ww"
+  screen = screen_in(sewing_drawer, flat_on_the_scissors)
+  screen.expect_texts(["Laid flat", "8<  Scissors", "Tape × 1", "Moves: 13 "])
+  expect screen.message() == "You found the scissors!"
+  expect screen_in(sewing_drawer, "{flat_on_the_scissors}h").message() == "Curl up first."
+}
+
+test "a move's news comes back with its position, but a restart has none" {
+  found = screen_in(sewing_drawer, fetch_tools)
+  expect found.message()
+    == "You found a strip of tape, enough for one hinge. Press h to move a hinge."
+  expect found.text.contains("Moves: 7 ")
+  for detour in ["au", "ru", "{go_to(high_shelf)}{go_to(sewing_drawer)}"] {
+    expect screen_in(sewing_drawer, fetch_tools + detour) == found
+  }
+
+  expect screen_in(sewing_drawer, "{fetch_tools}r").message() == places.all[sewing_drawer].hint
 }
 
 test "every hint fits on the screen" {

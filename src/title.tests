@@ -23,6 +23,23 @@ test "the arrows and Enter reach every place, and the map then opens with that o
   expect screen_in(place, "m") == screen_from_map(chosen)
 }
 
+test "Space enters the chosen place, and doesn't unfold there" {
+  screen_from_map("ss ").expect_texts(["╭ The table's edge ", "Curled up", "Moves: 0 "])
+}
+
+test "the portrait is left out under 22 rows, but every place is still listed" {
+  title = "THE CARDBOARD ARMADILLO"
+  tall = screen_from_map("", (80, 22))
+  (above, some(_)) = tall.text.cut_text(title) else panic("there's no title")
+  expect above.contains("▀")
+
+  short = screen_from_map("", (80, 21))
+  expect not short.text.contains("▀") and short.line(0).trim() == title
+  for place in places.all {
+    expect tall.text.contains(place.name) and short.text.contains(place.name)
+  }
+}
+
 test "w and s leave the map alone while it's asking whether to quit" {
   expect screen_in(cutting_mat, "dmqssw{down}n\r") == screen_in(cutting_mat, "d")
 }

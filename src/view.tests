@@ -123,6 +123,20 @@ test "at any position, the key bar names Space by what the model says that it do
 
 // Screens of other sizes
 
+test "the sidebar is left out under 56 columns, and the room takes its place" {
+  expect screen_in(cutting_mat, "", (56, 24)).line(0).contains("╭ Curled up ")
+  narrow = screen_in(cutting_mat, "", (55, 24))
+  expect not narrow.text.contains("Curled up")
+  expect narrow.line(0) == "╭ The cutting mat {"─".repeat(36)}╮"
+}
+
+test "the game is centered on a large screen" {
+  screen = screen_in(cutting_mat, "", (120, 40))
+  margin = " ".repeat(20)
+  expect screen.line(8).starts_with("{margin}╭ The cutting mat ")
+  expect screen.line(31).starts_with("{margin}space unfold")
+}
+
 test "a screen of any size can be drawn" (columns: u8, rows: u8) {
   size = (Int(columns), Int(rows))
   _ = screen_from_map("", size)
