@@ -9,6 +9,13 @@ import ./places { Place }
 
 pub type Screen = map | playing | help | moving_hinge(Bench)
 
+// Why a key did nothing. Either the rules refuse its move, or the player can't go back to an exit.
+pub type KeyRefusal =
+  | by_the_rules(Refusal)
+  | no_exit_to_go_back_to
+  | would_lose_this_game(undo_count: Size)
+  | would_lose_other_game(place_index: Size, undo_count: Size)
+
 // A game, with all that can be undone in it.
 data Progress { game: Game, history: List<Frozen<Game>> = [] }
 
@@ -30,8 +37,7 @@ pub type App {
   kept: Map<Size, Frozen<Progress>> = Map(),
   // The exit that was last left, until the player goes back to it.
   last_exit: Frozen<Exit>? = none,
-  // Why the last key did nothing.
-  pub readonly refusal: Refusal? = none,
+  pub readonly refusal: KeyRefusal? = none,
   pub readonly nudge: Nudge? = none,
   // The chart of the last place in which a nudge was asked for, since one can take a second to
   // make.
@@ -117,7 +123,7 @@ spec fn App.has_begun(self, index: Size) -> Bool {
 }
 
 // Says where a place's unfinished game is, and how many undos leave it with nothing to undo.
-spec fn App.new_game_refusal(self, index: Size) -> Refusal? {
+spec fn App.new_game_refusal(self, index: Size) -> KeyRefusal? {
   undo_count = (try @unfinished_in(index)).history.size
   if index == @place_index {
     :would_lose_this_game(undo_count)
@@ -260,12 +266,12 @@ pub fn App.attempt(edit self, move: Move) {
     @game == old @game and @history == old @history
   }
 
-  claim @refusal == (old @game).refusal_of(move)
+  claim @refusal == (old @game).refusal_of(move).map(why => KeyRefusal.by_the_rules(why))
   claim @nudge is none
 
   @nudge = none
   next = @game.after(move) catch refusal {
-    @refusal = refusal
+    @refusal = :by_the_rules(refusal)
     return
   }
 
@@ -357,7 +363,8 @@ pub fn App.open_bench(edit self) {
   }
 
   named = @nudge?.named_move()
-  (@refusal, @nudge) = (@game.hinge_work_refusal(), none)
+  @nudge = none
+  @refusal = @game.hinge_work_refusal().map(why => KeyRefusal.by_the_rules(why))
   if @refusal is not none { return }
   var bench = Bench.new(@game.armadillo.hinges)
   if named is some(:move_hinge(cut, taped)) { bench.choose(cut, taped) }

@@ -35,8 +35,9 @@ fn play_at_random(edit rng: random.Rng, edit outcomes: Set<Text>) {
     attempt_in_both(edit app, edit model, move)
     outcomes.add(match app.refusal {
       none => move.name
-      some(:snagged(_, snag)) => snag.name
-      some(refusal) => refusal.name
+      some(:by_the_rules(:snagged(_, snag))) => snag.name
+      some(:by_the_rules(refusal)) => refusal.name
+      some(other) => panic("a move was refused with {other.name}")
     })
   }
 
@@ -121,7 +122,7 @@ fn CraftRoom.go_to(edit self, index: Size) {
   @here = index
 }
 
-fn CraftRoom.go_back(edit self) -> Refusal? {
+fn CraftRoom.go_back(edit self) -> KeyRefusal? {
   (index, stack) = @last_exit else return :no_exit_to_go_back_to
   presses = @stacks[index].size - 1
   if presses > 0 and index == @here { return :would_lose_this_game(presses) }

@@ -19,10 +19,6 @@ pub type Refusal =
   | no_tape
   | breaks_body(Fault)
   | tape_slips(Panel)
-  // These three are for going back to an exit, and no move gives them.
-  | no_exit_to_go_back_to
-  | would_lose_this_game(undo_count: Size)
-  | would_lose_other_game(place_index: Size, undo_count: Size)
 
 pub type Game {
   pub readonly room: Frozen<Room>,

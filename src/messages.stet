@@ -1,4 +1,5 @@
 // What the game says to the player.
+import ./app { KeyRefusal }
 import ./game { Game, Move, Refusal, Snag }
 import ./grid { Direction }
 import ./needs { Goal }
@@ -18,6 +19,12 @@ pub fn explain(refusal: Refusal) -> Text {
     :breaks_body(:opposite_panels) => "Those panels are opposite, so you'd never fold into a cube."
     :breaks_body(:falls_apart) => "That would leave you in two pieces."
     :tape_slips(panel) => "Tape won't stick to panel {panel.number} while it's damp."
+  }
+}
+
+pub fn explain_key(refusal: KeyRefusal) -> Text {
+  match refusal {
+    :by_the_rules(why) => explain(why)
     :no_exit_to_go_back_to => "There's no exit to go back to."
     :would_lose_this_game(undo_count) =>
       "This place has a new game, which going back would lose. Press u {times(undo_count)} first."

@@ -148,7 +148,7 @@ fn message(app: App) {
   if app.nudge is some(nudge) {
     ui.text(messages.answer(nudge, app.game), style: Style { color: :cyan, bold: true })
   } else if app.refusal is some(refusal) {
-    ui.text(messages.explain(refusal), style: Style { color: :red, bold: true })
+    ui.text(messages.explain_key(refusal), style: Style { color: :red, bold: true })
   } else if app.game.is_won() {
     ui.text(messages.victory(app.game, app.place()), style: Style { color: :green, bold: true })
   } else if not news.is_empty() {
