@@ -139,23 +139,18 @@ pub fn Game.start(take room: Room) -> Game {
 
 // Returns the game after a move, or fails with the reason that it's refused.
 pub fn Game.after(self, move: Move) -> Game {
+  claim if succeeds { result.room == @room }
+
+  // Every move counts, which is how a restart knows that there's something to go back from.
+  claim if succeeds { result.move_count == @move_count + 1 }
+
+  // Only a puddle or a sponge changes which panels are damp.
   claim if succeeds {
     dampness_follows(@room, result.armadillo.footprint(), @armadillo.damp, result.armadillo.damp)
   }
 
-  // A cube on open floor can always unfold, and does so from the face that it stopped on.
-  claim if move is :unfold and not @armadillo.is_flat {
-    if every spot in @armadillo.net() { @room.tile(spot.cell) is :floor } { succeeds }
-  }
-
-  claim if move is :unfold and succeeds {
-    result.armadillo.is_flat
-      and result.armadillo.base == @armadillo.base
-      and result.armadillo.footprint() == @armadillo.net()
-  }
-
-  // Rolling, shuffling, unfolding and curling up are allowed exactly when every panel can lie where
-  // it would land.
+  // These four claims say when each kind of move is accepted. Rolling, shuffling, unfolding and
+  // curling up are allowed exactly when every panel can lie where it would land.
   claim if move is :go(direction) {
     succeeds == can_all_lie(self, @armadillo, @armadillo.moved(direction).footprint())
   }
@@ -172,7 +167,12 @@ pub fn Game.after(self, move: Move) -> Game {
       })
   }
 
-  // A cube rolls one tile, and a flat body shuffles one without turning.
+  // A hinge change that would break the body is refused, and so is one that lacks what it takes.
+  // Every other is accepted.
+  claim if move is :move_hinge(cut, taped) { succeeds == can_move_hinge(self, cut, taped) }
+
+  // These four say what each does to the body. A cube rolls one tile, and a flat body shuffles
+  // one without turning.
   claim if move is :go(direction) and succeeds {
     result.armadillo.is_flat == @armadillo.is_flat
       and result.armadillo.base.cell == @armadillo.base.cell.step(direction)
@@ -184,53 +184,44 @@ pub fn Game.after(self, move: Move) -> Game {
         }
   }
 
-  // The panel that it curls up on stays where it was.
+  // A cube unfolds from the face that it stopped on.
+  claim if move is :unfold and succeeds {
+    result.armadillo.is_flat
+      and result.armadillo.base == @armadillo.base
+      and result.armadillo.footprint() == @armadillo.net()
+  }
+
+  // The panel that a flat body curls up on stays where it was.
   claim if move is :curl_on(panel) and succeeds {
     not result.armadillo.is_flat
       and result.armadillo.base.panel() == panel
       and @armadillo.net().has(result.armadillo.base)
   }
 
-  claim if succeeds { result.room == @room }
-
-  // Every move counts, which is how a restart knows that there's something to go back from.
-  claim if succeeds { result.move_count == @move_count + 1 }
-
-  // Hinges only change, and tape is only used, when the player asks.
-  claim if move is not :move_hinge(_, _) and succeeds {
-    result.armadillo.hinges == @armadillo.hinges and result.tape_left() >= @tape_left()
-  }
-
-  // An open gate stays open, and a shut one opens just when all its buttons are pressed at once.
-  claim if succeeds {
-    every shape in @open_gates { result.open_gates.has(shape) }
-  }
-
-  claim if move is not :move_hinge(_, _) and succeeds {
-    gates_follow(@room, result.armadillo.footprint(), @open_gates, result.open_gates)
-  }
-
-  // Each panel picks up the item that it lands on, which is then gone from the floor.
-  claim if move is not :move_hinge(_, _) and succeeds {
-    items_follow(self, result.armadillo.footprint(), result)
-  }
-
-  // Nothing that's been found is lost.
-  claim if succeeds {
-    every item: Item { result.found(item) >= @found(item) }
-  }
-
-  // A hinge change that would break the body is refused, and so is one that lacks what it takes.
-  // Every other is accepted.
-  claim if move is :move_hinge(cut, taped) { succeeds == can_move_hinge(self, cut, taped) }
-
-  // It gives the hinges that were asked for, costs one strip of tape and changes nothing else.
+  // A hinge change gives the hinges that were asked for, costs one strip of tape and changes
+  // nothing else.
   claim if move is :move_hinge(cut, taped) and succeeds {
     result.armadillo.hinges.pairs == swapped(@armadillo.hinges.pairs, cut, taped)
       and result.tape_left() == @tape_left() - 1
       and result.armadillo == Armadillo { ..@armadillo, hinges: result.armadillo.hinges }
       and result.open_gates == @open_gates
       and result.emptied == @emptied
+  }
+
+  // No other move changes the hinges.
+  claim if move is not :move_hinge(_, _) and succeeds {
+    result.armadillo.hinges == @armadillo.hinges
+  }
+
+  // An open gate stays open, and a shut one opens just when all its buttons are pressed at once.
+  claim if move is not :move_hinge(_, _) and succeeds {
+    gates_follow(@room, result.armadillo.footprint(), @open_gates, result.open_gates)
+  }
+
+  // Each panel picks up the item that it lands on, which is then gone from the floor. Nothing
+  // that's been found is lost, and no tape is used.
+  claim if move is not :move_hinge(_, _) and succeeds {
+    items_follow(self, result.armadillo.footprint(), result)
   }
 
   match move {
