@@ -17,7 +17,13 @@ pub type KeyRefusal =
   | would_lose_other_game(place_index: Size, undo_count: Size)
 
 // A game, with all that can be undone in it.
-data Progress { game: Game, history: List<Frozen<Game>> = [] }
+data Progress {
+  game: Game,
+  // The game as it was before each move that can be undone, oldest first.
+  history: List<Frozen<Game>> = [],
+}
+
+fn Progress.start(place: Place) -> Progress { Progress { game: Game.start(place.room()) } }
 
 // A game as it was left at the exit of its place.
 data Exit { place_index: Size, progress: Progress }
@@ -30,9 +36,8 @@ pub type App {
   // The places that have been finished, and those whose sequin was carried out.
   pub readonly finished: Set<Size> = Set(),
   pub readonly sequins: Set<Size> = Set(),
-  pub readonly game: Game,
-  // The game as it was before each move that can be undone, oldest first.
-  history: List<Frozen<Game>> = [],
+  // The game that's being played.
+  progress: Progress,
   // The unfinished games in the other places. They're frozen, as the app is copied at every key.
   kept: Map<Size, Frozen<Progress>> = Map(),
   // The exit that was last left, until the player goes back to it.
@@ -46,40 +51,32 @@ pub type App {
   // Unfolding is drawn a panel at a time. The rules and the keys don't wait for it.
   pub readonly panels_to_open: Size = 0,
 }
-  // Whatever changes the game can be undone, apart from entering a place or going back to an exit.
+  // Whatever is done to the game can be undone, and changes no other place and not the last exit,
+  // even if it's a restart at another exit. The exceptions are undo and the ways to change place.
   claim every method except [undo, enter_selected, move_on, go_back, enter] {
-    (@game == old @game and @history == old @history)
-      or @history == old @history + [Frozen.of(old @game)]
+    (@progress == old @progress or @progress.is_one_step_after(old @progress))
+      and @place_index == old @place_index
+      and @kept == old @kept
+      and @last_exit == old @last_exit
   }
   // A place has only one game.
   claim not @kept.has(@place_index)
-  // Nothing that's done in one place changes another.
-  claim every method except [enter_selected, move_on, go_back, enter] {
-    @place_index == old @place_index and @kept == old @kept
-  }
-  // The last exit is remembered through any amount of play, even undo or restart at another exit.
-  claim every method except [enter_selected, move_on, go_back, enter] {
-    @last_exit == old @last_exit
-  }
   claim if @last_exit is some(exit) { exit.progress.game.is_won() }
   // For as long as a refusal says where to undo and how often, that's true of the last exit's
   // place.
   claim if @refusal is some(:would_lose_this_game(undo_count)) {
-    @last_exit?.place_index == @place_index and undo_count == @history.size
+    @last_exit?.place_index == @place_index and undo_count == @progress.history.size
   }
   claim if @refusal is some(:would_lose_other_game(index, undo_count)) {
     @last_exit?.place_index == index and @kept.get(index)?.history.size == undo_count
   }
   // An answer is only shown during play, and a move that it names is never refused.
-  claim @nudge is none or (@screen is :playing and not @game.is_won())
-  claim if @nudge?.advice is some(:way_out(_, first)) { @game.refusal_of(first) is none }
+  claim @nudge is none or (@screen is :playing and not @progress.game.is_won())
+  claim if @nudge?.advice is some(:way_out(_, first)) { @progress.game.refusal_of(first) is none }
   // An answer never outlasts the position that it's about.
   claim every method except [ask] {
     @nudge is none
-      or (@nudge == old @nudge
-        and @game == old @game
-        and @history == old @history
-        and @place_index == old @place_index)
+      or (@nudge == old @nudge and @progress == old @progress and @place_index == old @place_index)
   }
   // The chart that's kept is never out of date.
   claim if @chart is some(last) { identical(last.value, Chart.of(last.room)) }
@@ -88,10 +85,15 @@ pub type App {
     @finished.has_all(old @finished) and @sequins.has_all(old @sequins)
   }
 
+// One undo would lead from here to `earlier`.
+spec fn Progress.is_one_step_after(self, earlier: Progress) -> Bool {
+  @history == earlier.history + [Frozen.of(earlier.game)]
+}
+
 // A game whose cube is at the exit doesn't count, and nor does a place that hasn't been entered.
 spec fn App.unfinished_in(self, index: Size) -> Progress? {
   if index != @place_index { return @kept.get(index)?.value }
-  if @game.is_won() { none } else { Progress { game: @game, history: @history } }
+  if @progress.game.is_won() { none } else { @progress }
 }
 
 // No other place loses, changes or gains an unfinished game, not even the one that's been left.
@@ -104,18 +106,18 @@ spec fn leaves_other_places(before: App, after: App) -> Bool {
 // The place that's been entered has the unfinished game that it had before, or else a new one.
 spec fn is_as_left(before: App, after: App) -> Bool {
   match before.unfinished_in(after.place_index) {
-    some(left) => after.game == left.game and after.history == left.history
-    none => after.game == Game.start(after.place().room()) and after.history.is_empty()
+    some(left) => after.progress == left
+    none => after.progress == Progress { game: Game.start(after.place().room()), history: [] }
   }
 }
 
 // An exit that's been left is remembered with its whole history. Leaving any other game keeps the
 // one that was remembered before.
 spec fn remembers_last_exit(before: App, after: App) -> Bool {
-  if not before.game.is_won() { return after.last_exit == before.last_exit }
+  if not before.progress.game.is_won() { return after.last_exit == before.last_exit }
   after.last_exit is some(exit)
     and exit.place_index == before.place_index
-    and exit.progress == Progress { game: before.game, history: before.history }
+    and exit.progress == before.progress
 }
 
 spec fn App.has_begun(self, index: Size) -> Bool {
@@ -132,17 +134,19 @@ spec fn App.new_game_refusal(self, index: Size) -> KeyRefusal? {
   }
 }
 
-pub fn App.new() -> App { App { game: Game.start(places.all[0].room()) } }
+pub fn App.new() -> App { App { progress: Progress.start(places.all[0]) } }
 
 pub fn App.place(self) -> read Place { places.all[@place_index] }
 
-pub fn App.has_progress(self) -> Bool {
-  claim result
-    == (not @finished.is_empty() or not @history.is_empty() or any index: Size {
-      @unfinished_in(index) is some(left) and not left.history.is_empty()
-    })
+pub fn App.game(self) -> read Game { @progress.game }
 
-  can_undo = not @history.is_empty() or @kept.any((_, left) => not left.history.is_empty())
+pub fn App.has_anything_to_lose(self) -> Bool {
+  claim result
+    == (not @finished.is_empty()
+      or not @progress.history.is_empty()
+      or any index: Size { @has_begun(index) })
+
+  can_undo = not @progress.history.is_empty() or @kept.any((_, left) => not left.history.is_empty())
   can_undo or not @finished.is_empty()
 }
 
@@ -155,18 +159,21 @@ pub fn App.enter_selected(edit self) {
   claim @place_index == old @place_index or @refusal is none
   claim remembers_last_exit(old self, self)
 
-  if @selected != @place_index or @game.is_won() { @enter(@selected) }
+  if @selected != @place_index or @progress.game.is_won() {
+    @enter(@selected, @waiting_in(@selected))
+  }
+
   @screen = :playing
 }
 
 // Goes through the exit to the next place, or to the map after the last one.
 pub fn App.move_on(edit self) {
-  proved require @game.is_won()
+  proved require @progress.game.is_won()
 
   claim if old @place_index + 1 < places.all.size {
     @place_index == old @place_index + 1 and is_as_left(old self, self) and @refusal is none
   } else {
-    @place_index == old @place_index and @game == old @game and @history == old @history
+    @place_index == old @place_index and @progress == old @progress
   }
 
   claim leaves_other_places(old self, self)
@@ -178,13 +185,14 @@ pub fn App.move_on(edit self) {
     @last_exit == old @last_exit
   }
 
-  if @place_index + 1 < places.all.size { @enter(@place_index + 1) } else { @open_map() }
+  next = @place_index + 1
+  if next < places.all.size { @enter(next, @waiting_in(next)) } else { @open_map() }
 }
 
 // Goes back to the exit that was last left. A place has only one game, so that's refused if a new
 // one there has anything to undo.
 pub fn App.go_back(edit self) {
-  proved require not @game.is_won()
+  proved require not @progress.game.is_won()
 
   claim @refusal == match old @last_exit {
     none => some(:no_exit_to_go_back_to)
@@ -198,7 +206,7 @@ pub fn App.go_back(edit self) {
   claim if @refusal is none {
     old @last_exit is some(exit)
       and @place_index == exit.place_index
-      and Progress { game: @game, history: @history } == exit.progress
+      and @progress == exit.progress
       and @last_exit is none
   } else {
     identical(self, App { ..old self, refusal: @refusal, nudge: none })
@@ -229,48 +237,53 @@ pub fn App.go_back(edit self) {
     return
   }
 
-  @enter(exit.place_index)
-  (@game, @history, @last_exit) = (exit.progress.game, exit.progress.history, none)
+  @enter(exit.place_index, exit.progress)
+  @last_exit = none
 }
 
 fn App.undo_count_in(self, index: Size) -> Size {
-  if index == @place_index { return @history.size }
+  if index == @place_index { return @progress.history.size }
   if @kept.get(index) is some(left) { left.history.size } else { 0 }
 }
 
-// Keeps this game, as the last exit if it's won, and takes up any that was left in that place.
-fn App.enter(edit self, index: Size) {
-  progress = Progress { game: @game, history: @history }
-  if @game.is_won() {
-    @last_exit = Frozen.of(Exit { place_index: @place_index, progress })
+// The game that's kept for a place, or else a new one.
+fn App.waiting_in(self, index: Size) -> Progress {
+  @kept.get(index)?.value else Progress.start(places.all[index])
+}
+
+// Keeps this game, as the last exit if it's won, and makes `next` the only game of that place.
+fn App.enter(edit self, index: Size, take next: Progress) {
+  left = replace(edit @progress, next)
+  if left.game.is_won() {
+    @last_exit = Frozen.of(Exit { place_index: @place_index, progress: left })
   } else {
-    @kept[@place_index] = Frozen.of(progress)
+    @kept[@place_index] = Frozen.of(left)
   }
 
-  next = @kept.swap_remove(index)?.value
-    else Progress { game: Game.start(places.all[index].room()) }
-  (@place_index, @game, @history) = (index, next.game, next.history)
+  _ = @kept.swap_remove(index)
+  @place_index = index
   (@refusal, @nudge, @panels_to_open) = (none, none, 0)
 }
 
 // The game as it was before the last move, unless there's been none since the start.
 pub fn App.previous_game(self) -> read Game? {
-  if @game.move_count == 0 { none } else { @history.last()?.value }
+  if @progress.game.move_count == 0 { none } else { @progress.history.last()?.value }
 }
 
 pub fn App.attempt(edit self, move: Move) {
   // A refused move costs nothing, and any other is remembered.
   claim if @refusal is none {
-    @game == (old @game).after(move) and @history == old @history + [Frozen.of(old @game)]
+    @progress.game == (old @progress.game).after(move)
+      and @progress.is_one_step_after(old @progress)
   } else {
-    @game == old @game and @history == old @history
+    @progress == old @progress
   }
 
-  claim @refusal == (old @game).refusal_of(move).map(why => KeyRefusal.by_the_rules(why))
+  claim @refusal == (old @progress.game).refusal_of(move).map(why => KeyRefusal.by_the_rules(why))
   claim @nudge is none
 
   @nudge = none
-  next = @game.after(move) catch refusal {
+  next = @progress.game.after(move) catch refusal {
     @refusal = :by_the_rules(refusal)
     return
   }
@@ -285,45 +298,48 @@ pub fn App.open_next_panel(edit self) {
 
 // Goes back to the start of this place. That can be undone too, in case the key was a slip.
 pub fn App.restart(edit self) {
-  claim if old @game.move_count == 0 {
-    @game == old @game and @history == old @history
+  claim if old @progress.game.move_count == 0 {
+    @progress == old @progress
   } else {
-    @game == Game.start(old @game.room) and @history == old @history + [Frozen.of(old @game)]
+    @progress.game == Game.start(old @progress.game.room)
+      and @progress.is_one_step_after(old @progress)
   }
 
   claim @nudge is none
 
   @nudge = none
-  if @game.move_count > 0 { @advance_to(Game.start(@game.room)) }
+  if @progress.game.move_count > 0 { @advance_to(Game.start(@progress.game.room)) }
 }
 
 fn App.advance_to(edit self, take next: Game) {
   proved require @nudge is none
 
-  @history.push(Frozen.of(replace(edit @game, next)))
+  before = replace(edit @progress.game, next)
+  @progress.history.push(Frozen.of(before))
   @refusal = none
-  if @game.is_won() {
+  if @progress.game.is_won() {
     @finished.add(@place_index)
-    if @game.found(:sequin) > 0 { @sequins.add(@place_index) }
+    if @progress.game.found(:sequin) > 0 { @sequins.add(@place_index) }
   }
 }
 
 pub fn App.undo(edit self) {
-  claim if (old @history).is_empty() {
-    @game == old @game and @history.is_empty()
+  // It takes back one step, if there is one, and changes no other place and not the last exit.
+  claim if (old @progress.history).is_empty() {
+    @progress == old @progress
   } else {
-    @history + [Frozen.of(@game)] == old @history
+    (old @progress).is_one_step_after(@progress)
   }
 
-  claim @nudge is none
+  claim identical(self, App { ..old self, progress: @progress, refusal: none, nudge: none })
 
-  if @history.pop() is some(before) { @game = before.value }
+  if @progress.history.pop() is some(before) { @progress.game = before.value }
   (@refusal, @nudge) = (none, none)
 }
 
 // Gives the count of moves to a goal, or the next move if that count is already on the screen.
 pub fn App.ask(edit self, goal: Goal) {
-  require @screen is :playing and not @game.is_won()
+  require @screen is :playing and not @progress.game.is_won()
 
   // Asking changes no game, undo history or tick.
   claim identical(self, App { ..old self, nudge: @nudge, chart: @chart, refusal: @refusal })
@@ -332,7 +348,10 @@ pub fn App.ask(edit self, goal: Goal) {
   claim if old @nudge is some(shown) and shown.goal == goal {
     @nudge == Nudge { ..shown, is_repeated: true }
   } else {
-    @nudge == Nudge { goal, advice: nudge.advice(Chart.of(@game.room), @game, @history, goal) }
+    @nudge == Nudge {
+      goal,
+      advice: nudge.advice(Chart.of(@progress.game.room), @progress.game, @progress.history, goal),
+    }
   }
 
   if edit @nudge is some(shown) and shown.goal == goal {
@@ -340,19 +359,19 @@ pub fn App.ask(edit self, goal: Goal) {
     return
   }
 
-  chart = if @chart is some(last) and last.room == @game.room {
+  chart = if @chart is some(last) and last.room == @progress.game.room {
     last
   } else {
-    Frozen.of(Chart.of(@game.room))
+    Frozen.of(Chart.of(@progress.game.room))
   }
 
-  @nudge = Nudge { goal, advice: nudge.advice(chart, @game, @history, goal) }
+  @nudge = Nudge { goal, advice: nudge.advice(chart, @progress.game, @progress.history, goal) }
   (@chart, @refusal) = (chart, none)
 }
 
 // Unfolds a cube, or curls a flat body up again on the panel that it unfolded from.
 pub fn App.fold_or_unfold(edit self) {
-  body = @game.armadillo
+  body = @progress.game.armadillo
   @attempt(if body.is_flat { :curl_on(body.base.panel()) } else { :unfold })
 }
 
@@ -363,12 +382,20 @@ pub fn App.open_bench(edit self) {
   }
 
   named = @nudge?.named_move()
+
+  // A move that's named is never refused, so a named hinge change has its tools.
+  prove if named is some(move) { @progress.game.refusal_of(move) is none }
+  prove if named is some(:move_hinge(_, _)) { @progress.game.hinge_work_refusal() is none }
+
   @nudge = none
-  @refusal = @game.hinge_work_refusal().map(why => KeyRefusal.by_the_rules(why))
-  if @refusal is not none { return }
-  var bench = Bench.new(@game.armadillo.hinges)
+  if @progress.game.hinge_work_refusal() is some(refusal) {
+    @refusal = :by_the_rules(refusal)
+    return
+  }
+
+  var bench = Bench.new(@progress.game.armadillo.hinges)
   if named is some(:move_hinge(cut, taped)) { bench.choose(cut, taped) }
-  @screen = :moving_hinge(bench)
+  (@screen, @refusal) = (:moving_hinge(bench), none)
 }
 
 pub fn App.steer_bench(edit self, direction: Direction) {

@@ -3,8 +3,8 @@ import random
 import ./model { Model, random_move, yard }
 import ./room { Room }
 
-// An app in the middle of this game, for tests of the screen.
-pub fn playing(take game: Game) -> App { App { game, screen: :playing } }
+// An app in the middle of this game.
+pub fn playing(take game: Game) -> App { App { progress: Progress { game }, screen: :playing } }
 
 fn expect_same(played: Game, model: Model) {
   body = played.armadillo
@@ -23,13 +23,13 @@ fn attempt_in_both(edit app: App, edit model: Model, move: Move) {
   expected = model.after(move)
   expect (app.refusal is none) == (expected is not none)
   if expected is some(next) { model = next }
-  expect_same(app.game, model)
+  expect_same(app.game(), model)
 }
 
 // Plays one game, and adds the name of each move that's made and each refusal to `outcomes`.
 fn play_at_random(edit rng: random.Rng, edit outcomes: Set<Text>) {
   start = Game.start(Room.parse(yard))
-  var app = App { game: start }, model = Model.start(yard)
+  var app = playing(start), model = Model.start(yard)
   for _ in 0..500 {
     move = random_move(edit rng)
     attempt_in_both(edit app, edit model, move)
@@ -42,8 +42,8 @@ fn play_at_random(edit rng: random.Rng, edit outcomes: Set<Text>) {
   }
 
   if model.open_gates.has('A') { outcomes.add("gate_opened") }
-  for _ in 0..app.game.move_count { app.undo() }
-  expect app.game == start
+  for _ in 0..app.game().move_count { app.undo() }
+  expect app.game() == start
 }
 
 test "long random games agree with the model, and can be undone to the start" {
@@ -59,17 +59,17 @@ test "long random games agree with the model, and can be undone to the start" {
 test "each walkthrough agrees with the model, and so do random detours from it that are undone" {
   index = each(0..places.all.size)
   place = places.all[index]
-  var app = App { game: Game.start(place.room()) }, model = Model.start(place.map)
+  var app = playing(Game.start(place.room())), model = Model.start(place.map)
   var rng = random.new(1)
   for move in game.moves(places.walkthroughs[index]) {
-    before = app.game
+    before = app.progress.game
     var detour = copy model
     for _ in 0..40 {
       attempt_in_both(edit app, edit detour, random_move(edit rng))
     }
 
-    for _ in before.move_count..app.game.move_count { app.undo() }
-    expect app.game == before
+    for _ in before.move_count..app.game().move_count { app.undo() }
+    expect app.game() == before
     attempt_in_both(edit app, edit model, move)
   }
 
@@ -77,7 +77,7 @@ test "each walkthrough agrees with the model, and so do random detours from it t
 }
 
 test "moves, restarts and undos in any order agree with a stack of models" (seed: u64) {
-  var app = App { game: Game.start(Room.parse(yard)) }, model = Model.start(yard)
+  var app = playing(Game.start(Room.parse(yard))), model = Model.start(yard)
   var earlier = List<Model>(), rng = random.new(seed)
   for _ in 0..200 {
     before = copy model
@@ -97,7 +97,7 @@ test "moves, restarts and undos in any order agree with a stack of models" (seed
       }
     }
 
-    expect_same(app.game, model)
+    expect_same(app.game(), model)
   }
 }
 
@@ -136,7 +136,10 @@ fn go_back_in_both(edit app: App, edit craft_room: CraftRoom) {
   was_in_its_place = craft_room.last_exit?.0 == craft_room.here
   app.go_back()
   expect app.refusal == craft_room.go_back()
-  for at, earlier in app.history { expect_same(earlier, craft_room.stacks[craft_room.here][at]) }
+  for at, earlier in app.progress.history {
+    expect_same(earlier, craft_room.stacks[craft_room.here][at])
+  }
+
   outcome = app.refusal?.name else "went_back"
   craft_room.outcomes.add(if was_in_its_place { "{outcome}_in_its_place" } else { outcome })
 }
@@ -172,7 +175,7 @@ fn wander(edit rng: random.Rng, edit app: App, edit craft_room: CraftRoom) {
       app.attempt(move)
       craft_room.attempt(move)
     }
-    _ if app.game.is_won() => {
+    _ if app.game().is_won() => {
       app.move_on()
       if here + 1 < places.all.size { craft_room.go_to(here + 1) }
     }
@@ -192,11 +195,11 @@ fn play_everywhere(seed: u64) -> Set<Text> {
   for _ in 0..100 {
     was_in = craft_room.here
     wander(edit rng, edit app, edit craft_room)
-    expect_same(app.game, craft_room.top())
+    expect_same(app.game(), craft_room.top())
     expect app.place_index == craft_room.here and app.finished == craft_room.finished
-    expect app.history.size == craft_room.stacks[craft_room.here].size - 1
+    expect app.progress.history.size == craft_room.stacks[craft_room.here].size - 1
     expect craft_room.here == was_in or app.refusal is none
-    expect app.has_progress()
+    expect app.has_anything_to_lose()
       == (not craft_room.finished.is_empty() or craft_room.stacks.any(stack => stack.size > 1))
   }
 

@@ -37,9 +37,9 @@ fn keys_obeying(said: Str) -> Text {
 fn follow_nudges(place: Size, key: Str, opening: Str = "") -> (Text, Shot) {
   var sitting = Sitting.new(), typed = ""
   var screen = sitting.press(go_to(place) + opening + key.repeat(2))
-  while not sitting.app.game.is_won() {
+  while not sitting.app.game().is_won() {
     said = screen.message()
-    expect not said.contains(if sitting.app.game.armadillo.is_flat { "roll" } else { "shuffle" })
+    expect not said.contains(if sitting.app.game().armadillo.is_flat { "roll" } else { "shuffle" })
     typed.add(keys_obeying(said))
     screen = sitting.press(keys_obeying(said) + key.repeat(2))
   }

@@ -176,7 +176,7 @@ test "in any play, undoing where and as often as a refused b says gets back, and
   for _ in 0..150 {
     here = places.all.find(sitting.app.place()) else panic("it's in no place")
     keys: Text = match rng.below(16) {
-      _ if sitting.app.game.is_won() => go_to(here)
+      _ if sitting.app.game().is_won() => go_to(here)
       0 => go_to(won)
       1 => go_to(rng.below(places.all.size))
       // A new game may have been to the exit too.

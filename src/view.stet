@@ -43,7 +43,7 @@ pub fn show(edit app: App) {
       }
 
       if ui.is_pressed(:char('q'), help: "quit") {
-        if app.has_progress() { app.is_confirming_quit = true } else { ui.quit() }
+        if app.has_anything_to_lose() { app.is_confirming_quit = true } else { ui.quit() }
       }
 
       ui.key_help()
@@ -78,7 +78,7 @@ fn room_layout(app: App, body: Armadillo, beside: fn(), below: fn()) {
 
 // A panel that can't land gets its red × on the border, if its own tile is out of sight.
 fn room_panel(app: App, body: Armadillo, columns: Size, rows: Size) {
-  unseen = board.snagged_out_of_sight(app.game, body, columns - 2, rows - 2)
+  unseen = board.snagged_out_of_sight(app.game(), body, columns - 2, rows - 2)
   border_style = if unseen.is_empty() { Style {} } else { art.ink_only(art.alarm) }
   ui.panel(
     room_title(app.place().name, unseen, columns),
@@ -86,7 +86,7 @@ fn room_panel(app: App, body: Armadillo, columns: Size, rows: Size) {
     border_style: border_style,
     () => {
       ui.canvas((edit frame) => {
-        board.draw(edit frame, app.game, body, app.place().floor_color, app.panels_to_open)
+        board.draw(edit frame, app.game(), body, app.place().floor_color, app.panels_to_open)
       })
     },
   )
@@ -107,12 +107,12 @@ fn help_screen(edit app: App, columns: Size) {
 }
 
 fn bench_screen(edit app: App, bench: Bench) {
-  changed = bench_view.preview(app.game, bench)
+  changed = bench_view.preview(app.game(), bench)
   room_layout(
     app,
-    changed else app.game.armadillo,
-    beside: () => sidebar.show_change(app.game, changed),
-    below: () => bench_view.show(app.game, bench),
+    changed else app.game().armadillo,
+    beside: () => sidebar.show_change(app.game(), changed),
+    below: () => bench_view.show(app.game(), bench),
   )
   for direction in Direction.all {
     if is_steered(direction) { app.steer_bench(direction) }
@@ -125,11 +125,11 @@ fn bench_screen(edit app: App, bench: Bench) {
 fn play_screen(edit app: App) {
   room_layout(
     app,
-    app.game.armadillo,
-    beside: () => sidebar.show(app.game),
+    app.game().armadillo,
+    beside: () => sidebar.show(app.game()),
     below: () => message(app),
   )
-  if not app.game.is_won() {
+  if not app.game().is_won() {
     if ui.is_pressed(:char('b')) { app.go_back() }
     movement_keys(edit app)
     nudge_keys(edit app)
@@ -144,13 +144,13 @@ fn play_screen(edit app: App) {
 }
 
 fn message(app: App) {
-  news = if app.previous_game() is some(before) { messages.news(before, app.game) } else { [] }
+  news = if app.previous_game() is some(before) { messages.news(before, app.game()) } else { [] }
   if app.nudge is some(nudge) {
-    ui.text(messages.answer(nudge, app.game), style: Style { color: :cyan, bold: true })
+    ui.text(messages.answer(nudge, app.game()), style: Style { color: :cyan, bold: true })
   } else if app.refusal is some(refusal) {
     ui.text(messages.explain_key(refusal), style: Style { color: :red, bold: true })
-  } else if app.game.is_won() {
-    ui.text(messages.victory(app.game, app.place()), style: Style { color: :green, bold: true })
+  } else if app.game().is_won() {
+    ui.text(messages.victory(app.game(), app.place()), style: Style { color: :green, bold: true })
   } else if not news.is_empty() {
     ui.text(news.join(" "), style: Style { color: :yellow })
   } else {
@@ -180,7 +180,7 @@ fn movement_keys(edit app: App) {
     if is_steered(direction) { app.attempt(:go(direction)) }
   }
 
-  if ui.is_pressed(:char(' '), help: space_help(app.game)) { app.fold_or_unfold() }
+  if ui.is_pressed(:char(' '), help: space_help(app.game())) { app.fold_or_unfold() }
   if ui.is_pressed(:char('h'), help: "hinges") { app.open_bench() }
   for panel in Panel.all {
     if ui.is_pressed(:char(Char(u8('0' + panel.number)))) { app.attempt(:curl_on(panel)) }
