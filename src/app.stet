@@ -369,12 +369,6 @@ pub fn App.ask(edit self, goal: Goal) {
   (@chart, @refusal) = (chart, none)
 }
 
-// Unfolds a cube, or curls a flat body up again on the panel that it unfolded from.
-pub fn App.fold_or_unfold(edit self) {
-  body = @progress.game.armadillo
-  @attempt(if body.is_flat { :curl_on(body.base.panel()) } else { :unfold })
-}
-
 // If a nudge is naming a hinge change, the bench opens with that one chosen.
 pub fn App.open_bench(edit self) {
   claim if (old @nudge)?.named_move() is some(move) and move is :move_hinge(_, _) {

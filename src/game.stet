@@ -239,6 +239,11 @@ pub fn Game.refusal_of(self, move: Move) -> Refusal? {
   none
 }
 
+// The move that unfolds a cube, or curls a flat body up again on the panel that it unfolded from.
+pub fn Game.folding_move(self) -> Move {
+  if @armadillo.is_flat { :curl_on(@armadillo.base.panel()) } else { :unfold }
+}
+
 // The tile as it is now, without any item that's been picked up.
 pub fn Game.tile(self, cell: Cell) -> Tile {
   if @emptied.has(cell) { :floor } else { @room.tile(cell) }

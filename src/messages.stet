@@ -2,7 +2,6 @@
 import ./app { KeyRefusal }
 import ./game { Game, Move, Refusal, Snag }
 import ./grid { Direction }
-import ./needs { Goal }
 import ./nudge { Nudge }
 import ./places { Place }
 import ./room { Item, Shape }
@@ -85,16 +84,13 @@ table discovery(item: Item) -> Str {
   :sequin   => "A sequin! Carry it to the exit to keep it."
 }
 
-pub table key_for(goal: Goal) -> Char {
-  :out             => 'n'
-  :out_with_sequin => 'N'
-}
-
-pub fn answer(shown: Nudge, game: Game) -> Text {
+// `key` is the one that asked.
+pub fn answer(shown: Nudge, game: Game, key: Char) -> Text {
   if shown.named_move() is some(move) { return "Next: {instruction(move, game)}" }
   out = if shown.goal is :out_with_sequin { "out with the sequin" } else { "out" }
   match shown.advice {
-    :way_out(move_count, _) => "You can be {out} in {moves(move_count)}. Press {key_for(shown.goal)} again for the next move."
+    :way_out(move_count, _) =>
+      "You can be {out} in {moves(move_count)}. Press {key} again for the next move."
     :dead_end(undo_count) =>
       "There's no way {out} from here. Undo {moves(undo_count)} to get back on track."
   }

@@ -64,10 +64,9 @@ fn belongings(game: Game) {
 
 // Only offers the keys that the rules would accept.
 fn curling_help(game: Game) {
-  base = game.armadillo.base.panel()
   choices = Panel.all.filter(panel => game.refusal_of(:curl_on(panel)) is none)
   ui.text(
-    if choices.has(base) {
+    if game.folding_move() is :curl_on(base) and choices.has(base) {
       "Space curls you up on panel {base.number}."
     } else {
       "Space won't curl you up over a gap."

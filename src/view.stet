@@ -12,6 +12,7 @@ import ./game { Game }
 import ./grid { Direction }
 import ./help
 import ./messages
+import ./needs { Goal }
 import ./sidebar
 import ./title
 
@@ -27,6 +28,11 @@ table keys_for(direction: Direction) -> (Key, Char) {
   :east  => (:right, 'd')
   :south => (:down, 's')
   :west  => (:left, 'a')
+}
+
+table nudge_key(goal: Goal) -> Char {
+  :out             => 'n'
+  :out_with_sequin => 'N'
 }
 
 // This runs again after every key or timer, so it only changes the state inside a handler.
@@ -146,7 +152,8 @@ fn play_screen(edit app: App) {
 fn message(app: App) {
   news = if app.previous_game() is some(before) { messages.news(before, app.game()) } else { [] }
   if app.nudge is some(nudge) {
-    ui.text(messages.answer(nudge, app.game()), style: Style { color: :cyan, bold: true })
+    answer = messages.answer(nudge, app.game(), nudge_key(nudge.goal))
+    ui.text(answer, style: Style { color: :cyan, bold: true })
   } else if app.refusal is some(refusal) {
     ui.text(messages.explain_key(refusal), style: Style { color: :red, bold: true })
   } else if app.game().is_won() {
@@ -170,9 +177,9 @@ fn is_steered(direction: Direction) -> Bool {
 
 // What the key bar says of Space. An empty text leaves it out, but the key still answers.
 fn space_help(game: Game) -> Str {
-  body = game.armadillo
-  if not body.is_flat { return "unfold" }
-  if game.refusal_of(:curl_on(body.base.panel())) is none { "curl up" } else { "" }
+  move = game.folding_move()
+  if move is :unfold { return "unfold" }
+  if game.refusal_of(move) is none { "curl up" } else { "" }
 }
 
 fn movement_keys(edit app: App) {
@@ -180,7 +187,10 @@ fn movement_keys(edit app: App) {
     if is_steered(direction) { app.attempt(:go(direction)) }
   }
 
-  if ui.is_pressed(:char(' '), help: space_help(app.game())) { app.fold_or_unfold() }
+  if ui.is_pressed(:char(' '), help: space_help(app.game())) {
+    app.attempt(app.game().folding_move())
+  }
+
   if ui.is_pressed(:char('h'), help: "hinges") { app.open_bench() }
   for panel in Panel.all {
     if ui.is_pressed(:char(Char(u8('0' + panel.number)))) { app.attempt(:curl_on(panel)) }
@@ -188,6 +198,6 @@ fn movement_keys(edit app: App) {
 }
 
 fn nudge_keys(edit app: App) {
-  if ui.is_pressed(:char(messages.key_for(:out)), help: "nudge") { app.ask(:out) }
-  if ui.is_pressed(:char(messages.key_for(:out_with_sequin))) { app.ask(:out_with_sequin) }
+  if ui.is_pressed(:char(nudge_key(:out)), help: "nudge") { app.ask(:out) }
+  if ui.is_pressed(:char(nudge_key(:out_with_sequin))) { app.ask(:out_with_sequin) }
 }
