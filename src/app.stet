@@ -1,6 +1,7 @@
 // What the player is doing, and what they can do next. This module knows nothing of the screen.
 import ./bench { Bench }
 import ./chart { Chart }
+import ./cube { Panel }
 import ./game { Game, Move, Refusal }
 import ./grid { Direction }
 import ./needs { Goal }
@@ -15,6 +16,9 @@ pub type KeyRefusal =
   | no_exit_to_go_back_to
   | would_lose_this_game(undo_count: Size)
   | would_lose_other_game(place_index: Size, undo_count: Size)
+
+// All of a cube's panels open when it unfolds, but for the bottom one, which is down already.
+const raised_panel_count = Panel.all.size - 1
 
 // A game, with all that can be undone in it.
 data Progress {
@@ -289,7 +293,7 @@ pub fn App.attempt(edit self, move: Move) {
   }
 
   @advance_to(next)
-  @panels_to_open = if move is :unfold { 5 } else { 0 }
+  @panels_to_open = if move is :unfold { raised_panel_count } else { 0 }
 }
 
 pub fn App.open_next_panel(edit self) {

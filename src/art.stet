@@ -32,7 +32,11 @@ pub fn mix(from: Rgb, to: Rgb, percent: Int) -> Rgb {
 
 fn mix_channel(from: Int, to: Int, percent: Int) -> u8 { u8(from + (to - from) * percent / 100) }
 
-pub fn is_light(color: Rgb) -> Bool { Int(color.0) + color.1 + color.2 > 420 }
+// Pencil is easier to read than white on a color whose channels average more than this, which is a
+// little over halfway from black to white.
+const max_dark_level = 140
+
+pub fn is_light(color: Rgb) -> Bool { Int(color.0) + color.1 + color.2 > 3 * max_dark_level }
 
 pub fn style(ink: Rgb, paper: Rgb) -> Style {
   Style { color: :rgb(ink.0, ink.1, ink.2), background: :rgb(paper.0, paper.1, paper.2) }
@@ -55,6 +59,12 @@ pub fn Sprite.draw(self, edit frame: Frame, column: Int, row: Int) {
 // These are just far enough from gray to keep a hue among eight colors.
 const book_covers: List<Rgb> = [(122, 100, 136), (134, 102, 122), (96, 118, 128)]
 
+// The sum only scatters the covers. It depends on nothing but the cell, so that a book keeps its
+// color, and the product keeps a block of books from falling into diagonal stripes.
+fn book_cover(cell: Cell) -> Rgb {
+  book_covers[(cell.x * cell.y + cell.x + 2 * cell.y).floor_mod(book_covers.size)]
+}
+
 table button_look(shape: Shape) -> (Str, Rgb) {
   :round  => ("(::)", (255, 150, 50))
   :square => ("[::]", (90, 225, 225))
@@ -63,12 +73,12 @@ table button_look(shape: Shape) -> (Str, Rgb) {
 // What a button or an open gate stands on. It's gray, since the floor may have the button's hue.
 const pad: Rgb = (66, 70, 72)
 
-pub fn tile_sprite(tile: Tile, cell: Cell, mat: Rgb, open_gates: [Shape]) -> Sprite {
-  floor = if (cell.x + cell.y) % 2 == 0 { mat } else { mix(mat, white, 4) }
+pub fn tile_sprite(tile: Tile, cell: Cell, floor_color: Rgb, open_gates: [Shape]) -> Sprite {
+  floor = if (cell.x + cell.y) % 2 == 0 { floor_color } else { mix(floor_color, white, 4) }
   match tile {
     :floor => sprite("    ", "    ", white, floor)
     :clutter(:books) => {
-      cover = book_covers[(cell.x * cell.y + cell.x + 2 * cell.y).floor_mod(book_covers.size)]
+      cover = book_cover(cell)
       sprite("▏▔▏▔", "▏═▏═", mix(cover, (0, 0, 0), 60), cover)
     }
     :clutter(:reel) => sprite("▜██▛", "▟██▙", (166, 156, 178), floor)

@@ -46,11 +46,17 @@ pub fn snagged_out_of_sight(game: Game, body: Armadillo, columns: Int, rows: Int
 }
 
 // `body` is the game's armadillo, or a preview of it with other hinges.
-pub fn draw(edit frame: Frame, game: Game, body: Armadillo, mat: Rgb, panels_to_open: Size) {
+pub fn draw(
+  edit frame: Frame,
+  game: Game,
+  body: Armadillo,
+  floor_color: Rgb,
+  panels_to_open: Size,
+) {
   camera = Camera.following(game, frame.columns, frame.rows)
   for y in 0..game.room.height() {
     for x in 0..game.room.width() {
-      camera.draw(edit frame, Cell { x, y }, ground(game, mat, Cell { x, y }))
+      camera.draw(edit frame, Cell { x, y }, ground(game, floor_color, Cell { x, y }))
     }
   }
 
@@ -60,7 +66,7 @@ pub fn draw(edit frame: Frame, game: Game, body: Armadillo, mat: Rgb, panels_to_
     sprite = if body.is_flat and index < spots.size - panels_to_open {
       art.panel_sprite(body, spot.panel(), game.tile(spot.cell))
     } else {
-      ghost(game, body, mat, spot)
+      landing_mark(game, body, floor_color, spot)
     }
 
     camera.draw(edit frame, spot.cell, sprite)
@@ -71,15 +77,15 @@ pub fn draw(edit frame: Frame, game: Game, body: Armadillo, mat: Rgb, panels_to_
   }
 }
 
-fn ground(game: Game, mat: Rgb, cell: Cell) -> Sprite {
-  art.tile_sprite(game.tile(cell), cell, mat, game.open_gates)
+fn ground(game: Game, floor_color: Rgb, cell: Cell) -> Sprite {
+  art.tile_sprite(game.tile(cell), cell, floor_color, game.open_gates)
 }
 
 // Marks the tile where a panel would land if the cube unfolded, in red if it couldn't lie there.
-fn ghost(game: Game, body: Armadillo, mat: Rgb, spot: Spot) -> Sprite {
+fn landing_mark(game: Game, body: Armadillo, floor_color: Rgb, spot: Spot) -> Sprite {
   panel = spot.panel()
   fits = not game.snagged_spots(body.unfolded()).has(spot)
-  under = ground(game, mat, spot.cell)
+  under = ground(game, floor_color, spot.cell)
   (tint, strength) = if fits { (art.panel_color(body, panel), 25) } else { (art.alarm, 65) }
   paper = art.mix(under.paper, tint, strength)
   Sprite {

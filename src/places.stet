@@ -1,10 +1,11 @@
 // The places in the craft room, in the order that they teach the game. room.stet has the symbols.
+import ./art { Rgb }
 import ./room { Room }
 
 pub data Place {
   name: Text,
   hint: Text,
-  floor_color: (u8, u8, u8),
+  floor_color: Rgb,
   // The fewest moves from the start. They're written down so that a win needn't wait for a search,
   // and chart.tests checks them.
   par: Size,

@@ -21,6 +21,12 @@ const portrait = """
   ..........................................
   """
 
+const portrait_rows = portrait.lines().size / 2
+
+// The list matters more than the picture. With both, the screen takes 21 rows, or one more if the
+// greeting wraps.
+const min_rows_for_portrait = 22
+
 table pixel_color(letter: u8) -> Rgb? {
   'c'  => art.cardboard
   'd'  => art.mix(art.cardboard, art.pencil, 45)
@@ -32,7 +38,7 @@ table pixel_color(letter: u8) -> Rgb? {
 fn draw_portrait(edit frame: Frame) {
   lines = portrait.lines()
   left = (frame.columns - lines[0].size) / 2
-  for row in 0..lines.size / 2 {
+  for row in 0..portrait_rows {
     for x in 0..lines[0].size {
       match (pixel_color(lines[2 * row][x]), pixel_color(lines[2 * row + 1][x])) {
         (some(upper), some(lower)) => frame.put(left + x, row, "▀", art.style(upper, lower))
@@ -45,10 +51,9 @@ fn draw_portrait(edit frame: Frame) {
 }
 
 pub fn show(edit app: App, rows: Size) {
-  // The list matters more than the picture.
-  if rows >= 22 {
+  if rows >= min_rows_for_portrait {
     ui.spacer()
-    ui.canvas(height: :fixed(6), (edit frame) => draw_portrait(edit frame))
+    ui.canvas(height: :fixed(portrait_rows), (edit frame) => draw_portrait(edit frame))
   }
 
   ui.label("THE CARDBOARD ARMADILLO", style: Style { bold: true }, align: :center)

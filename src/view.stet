@@ -21,6 +21,9 @@ const full_columns = 80
 const full_rows = 24
 const min_columns_for_sidebar = 56
 
+// The room's border takes one cell at each end of a row or a column.
+const both_borders = 2
+
 const time_per_panel = 40ms
 
 table keys_for(direction: Direction) -> (Key, Char) {
@@ -84,7 +87,7 @@ fn room_layout(app: App, body: Armadillo, beside: fn(), below: fn()) {
 
 // A panel that can't land gets its red × on the border, if its own tile is out of sight.
 fn room_panel(app: App, body: Armadillo, columns: Size, rows: Size) {
-  unseen = board.snagged_out_of_sight(app.game(), body, columns - 2, rows - 2)
+  unseen = board.snagged_out_of_sight(app.game(), body, columns - both_borders, rows - both_borders)
   border_style = if unseen.is_empty() { Style {} } else { art.ink_only(art.alarm) }
   ui.panel(
     room_title(app.place().name, unseen, columns),
@@ -98,12 +101,13 @@ fn room_panel(app: App, body: Armadillo, columns: Size, rows: Size) {
   )
 }
 
-// The marks matter more than the name, if there's no room for both between the border's corners.
+// The marks matter more than the name, if there's no room for both between the border's corners,
+// with a space on each side.
 fn room_title(name: Str, unseen: [Panel], columns: Size) -> Text {
   if unseen.is_empty() { return name }
   marks = "{unseen.map(panel => "{panel.number}×").join(" ")} past the edge"
   both = "{name} ─ {marks}"
-  if both.char_count() <= columns - 4 { both } else { marks }
+  if " {both} ".char_count() <= columns - both_borders { both } else { marks }
 }
 
 // On a narrow screen, the end of the hint doesn't fit below the room.
