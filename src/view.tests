@@ -8,6 +8,12 @@ import ./keyboard {
 import ./model
 import ./positions { many_positions }
 
+const readme: [u8] = embed "../README.md"
+
+test "the example in README.md runs as shown" {
+  expect readme.contains(screen_from_map("\rsd ").text)
+}
+
 // Moving, undoing and quitting
 
 test "the arrows do the same as the letters" {
